@@ -3,8 +3,12 @@
 
 pub module
 
+import ./src/change
+import ./src/identifier
 import ./src/marks
 
 pub type Mark = marks.Mark
 pub type MarkSet = marks.MarkSet
 pub type MarkSource = marks.MarkSource
+pub type Change = change.Change
+pub type Identifier = identifier.Identifier

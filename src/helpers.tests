@@ -1,3 +1,5 @@
+import ./change { Change }
+import ./identifier { Identifier }
 import ./marks { Mark, MarkSet, MarkSource }
 
 // Generated tests draw from a few marks, so that their sets often overlap.
@@ -11,3 +13,31 @@ pub fn mark(number: Int) -> Mark {
 }
 
 pub fn set(numbers: [Int]) -> MarkSet { MarkSet.of(numbers.map(mark)) }
+
+pub fn id(name: Str, numbers: [Int]) -> Identifier { Identifier { name, marks: set(numbers) } }
+
+pub type Step = add(List<Few>) | remove(List<Few>) | flip(List<Few>)
+
+pub fn Step.change(self) -> Change {
+  match self {
+    :add(numbers) => Change.add_all(set(numbers))
+    :remove(numbers) => Change.remove_all(set(numbers))
+    :flip(numbers) => Change.flip_all(set(numbers))
+  }
+}
+
+// The plain model of what steps do to an identifier's marks.
+pub fn after_steps(start: [Int], steps: [Step]) -> List<Int> {
+  var held = Set.of(start)
+  for step in steps {
+    match step {
+      :add(numbers) => held.extend(numbers)
+      :remove(numbers) => for number in numbers { held.swap_remove(number) }
+      :flip(numbers) => for number in Set.of(numbers) {
+        if not held.swap_remove(number) { held.add(number) }
+      }
+    }
+  }
+
+  held.keys()
+}

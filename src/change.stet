@@ -1,0 +1,78 @@
+// Additions, removals and flips of marks, as values that can be combined and applied later.
+
+import ./marks { Mark, MarkSet }
+
+// Any sequence of additions, removals and flips comes down to clearing some marks and then flipping
+// some. An addition does both. So a Change grows with the marks that it affects, and not with the
+// steps that made it.
+pub type Change { cleared: MarkSet, flipped: MarkSet }
+
+Change is Equal
+
+// Whether a set has `mark` after this change, given whether it had it before.
+pub spec fn Change.leaves(self, mark: Mark, had: Bool) -> Bool {
+  (had and not @cleared.has(mark)) != @flipped.has(mark)
+}
+
+pub fn Change.nothing() -> Change {
+  claim every mark: Mark {
+    every had: Bool { result.leaves(mark, had) == had }
+  }
+
+  Change { cleared: MarkSet.new(), flipped: MarkSet.new() }
+}
+
+pub fn Change.add_all(set: MarkSet) -> Change {
+  claim every mark: Mark {
+    every had: Bool { result.leaves(mark, had) == (had or set.has(mark)) }
+  }
+
+  Change { cleared: set, flipped: set }
+}
+
+pub fn Change.remove_all(set: MarkSet) -> Change {
+  claim every mark: Mark {
+    every had: Bool { result.leaves(mark, had) == (had and not set.has(mark)) }
+  }
+
+  Change { cleared: set, flipped: MarkSet.new() }
+}
+
+pub fn Change.flip_all(set: MarkSet) -> Change {
+  claim every mark: Mark {
+    every had: Bool { result.leaves(mark, had) == (had != set.has(mark)) }
+  }
+
+  Change { cleared: MarkSet.new(), flipped: set }
+}
+
+pub fn Change.add(mark: Mark) -> Change { Change.add_all(MarkSet.of([mark])) }
+pub fn Change.remove(mark: Mark) -> Change { Change.remove_all(MarkSet.of([mark])) }
+pub fn Change.flip(mark: Mark) -> Change { Change.flip_all(MarkSet.of([mark])) }
+
+// Returns one change that does this one and then `next`.
+pub fn Change.then(self, next: Change) -> Change {
+  claim every mark: Mark {
+    every had: Bool {
+      result.leaves(mark, had) == next.leaves(mark, @leaves(mark, had))
+    }
+  }
+
+  Change { cleared: @cleared.union(next.cleared), flipped: next.applied_to(@flipped) }
+}
+
+pub fn Change.applied_to(self, set: MarkSet) -> MarkSet {
+  claim every mark: Mark { result.has(mark) == @leaves(mark, set.has(mark)) }
+
+  set.difference(@cleared).symmetric_difference(@flipped)
+}
+
+// Applying a combined change is the same as applying its two halves in turn.
+pub proof fn combined_is_in_turn(set: MarkSet, first: Change, next: Change) {
+  claim first.then(next).applied_to(set) == next.applied_to(first.applied_to(set))
+
+  marks.same_marks_are_equal(
+    first.then(next).applied_to(set),
+    next.applied_to(first.applied_to(set)),
+  )
+}

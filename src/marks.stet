@@ -73,6 +73,9 @@ pub fn MarkSet.list(self) -> List<Mark> {
   @numbers.map(number => Mark { number })
 }
 
+// Returns the mark that was made last, or none if the set is empty.
+pub fn MarkSet.newest(self) -> Mark? { Mark { number: try @numbers.last() } }
+
 // Whether this set has every mark of `other`.
 pub fn MarkSet.includes(self, other: MarkSet) -> Bool {
   claim result == every mark: Mark {

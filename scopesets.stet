@@ -6,9 +6,15 @@ pub module
 import ./src/change
 import ./src/identifier
 import ./src/marks
+import ./src/names
 
 pub type Mark = marks.Mark
 pub type MarkSet = marks.MarkSet
 pub type MarkSource = marks.MarkSource
 pub type Change = change.Change
 pub type Identifier = identifier.Identifier
+
+pub type NameTable<Value: Owned + Copy> = names.NameTable<Value>
+pub type Binding<Value: Owned + Copy> = names.Binding<Value>
+pub type AlreadyBound = names.AlreadyBound
+pub type Ambiguous = names.Ambiguous

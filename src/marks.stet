@@ -94,6 +94,14 @@ pub fn MarkSet.includes(self, other: MarkSet) -> Bool {
   true
 }
 
+// Whether this set has every mark of `other`, and more.
+pub fn MarkSet.exceeds(self, other: MarkSet) -> Bool {
+  claim result == (@includes(other) and self != other)
+
+  proof superset_is_larger(self, other)
+  @size() > other.size() and @includes(other)
+}
+
 pub fn MarkSet.union(self, other: MarkSet) -> MarkSet {
   claim every mark: Mark { result.has(mark) == (@has(mark) or other.has(mark)) }
 
@@ -121,6 +129,17 @@ pub proof fn same_marks_are_equal(a: MarkSet, b: MarkSet) {
   prove every number in b.numbers { b.has(Mark { number }) and a.numbers.has(number) }
 
   same_members_sorted(a.numbers.value, b.numbers.value, (x, y) => x < y)
+}
+
+// A set is larger than any other that it includes.
+pub proof fn superset_is_larger(outer: MarkSet, inner: MarkSet) {
+  claim if outer.includes(inner) { outer.size() > inner.size() or outer == inner }
+
+  if outer.includes(inner) {
+    prove every number in inner.numbers { inner.has(Mark { number }) and outer.numbers.has(number) }
+    pigeonhole(inner.numbers.value, number => number, outer.numbers.value)
+    if outer.size() == inner.size() { same_marks_are_equal(outer, inner) }
+  }
 }
 
 // Every merge keeps what only its left side has, so they differ in these two columns.

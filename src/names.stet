@@ -1,0 +1,158 @@
+// The name table, and the rule that picks a reference's binding.
+
+import ./binders { Binders }
+import ./identifier { Identifier }
+import ./marks { MarkSet }
+
+// Holds a value for each *binder*, which is the name and the marks that it was bound under.
+pub type NameTable<Value: Owned + Copy> { values: Map<Identifier, Value>, binders: Binders }
+  claim every binder: Identifier {
+    @values.has(binder) == @binders.has(binder.name, binder.marks)
+  }
+
+// Two references mean the same thing if they resolve to equal binders.
+pub data Binding<Value: Owned + Copy> { binder: Identifier, value: Value }
+
+pub data AlreadyBound { binder: Identifier }
+
+AlreadyBound is Shown {
+  fn text(self) -> Text { "{@binder} is already bound" }
+}
+
+// The rivals are the candidates that no other candidate includes. The rest are merely shadowed.
+pub data Ambiguous { reference: Identifier, rivals: List<Identifier> }
+
+Ambiguous is Shown {
+  fn text(self) -> Text {
+    "{@reference} is ambiguous: it could be {@rivals.map(rival => "{rival}").join(" or ")}"
+  }
+}
+
+// A candidate is a binding of the reference's name, all of whose marks the reference has too.
+pub spec fn NameTable.is_candidate(self, binder: Identifier, reference: Identifier) -> Bool {
+  @get(binder) is not none
+    and binder.name == reference.name
+    and reference.marks.includes(binder.marks)
+}
+
+// A candidate wins if its marks include those of every other.
+pub spec fn NameTable.wins(self, binder: Identifier, reference: Identifier) -> Bool {
+  @is_candidate(binder, reference) and every other: Identifier {
+    if @is_candidate(other, reference) { binder.marks.includes(other.marks) }
+  }
+}
+
+// A candidate is shadowed if another has all of its marks.
+pub spec fn NameTable.is_shadowed(self, binder: Identifier, reference: Identifier) -> Bool {
+  any other: Identifier {
+    other != binder and @is_candidate(other, reference) and other.marks.includes(binder.marks)
+  }
+}
+
+pub spec fn NameTable.lists_rivals(self, rivals: [Identifier], reference: Identifier) -> Bool {
+  every binder: Identifier {
+    rivals.has(binder) == (@is_candidate(binder, reference) and not @is_shadowed(binder, reference))
+  }
+}
+
+pub fn NameTable.new() -> NameTable<Value> {
+  claim every binder: Identifier { result.get(binder) is none }
+
+  NameTable { values: Map(), binders: Binders.new() }
+}
+
+// The number of bindings.
+pub fn NameTable.size(self) -> Size { @values.size }
+
+// Returns the value that's bound under exactly this name and these marks. For a reference, which
+// may have more marks than its binder, use `resolve`.
+pub fn NameTable.get(self, binder: Identifier) -> read Value? {
+  from self
+
+  @values.get(binder)
+}
+
+// Makes a binding, unless there's already one with the same name and marks.
+pub fn NameTable.bind(edit self, binder: Identifier, take value: Value) fails AlreadyBound {
+  claim fails == ((old self).get(binder) is not none)
+  claim if succeeds { identical(@get(binder), some(old value)) } else { identical(self, old self) }
+  claim every other: Identifier {
+    other == binder or identical(@get(other), (old self).get(other))
+  }
+
+  if @values.has(binder) { fail AlreadyBound { binder } }
+  _ = @rebind(binder, value)
+}
+
+// Makes or replaces a binding, and returns the value that it replaced.
+pub fn NameTable.rebind(edit self, binder: Identifier, take value: Value) -> Value? {
+  claim identical(@get(binder), some(old value)) and identical(result, (old self).get(binder))
+  claim every other: Identifier {
+    other == binder or identical(@get(other), (old self).get(other))
+  }
+
+  replaced = @values.put(binder, value)
+  if replaced is none { @binders.add(binder) }
+  replaced
+}
+
+// Returns the binding that wins, with a copy of its value, or none if there's no candidate.
+pub fn NameTable.resolve(self, reference: Identifier) -> Binding<Value>? fails Ambiguous {
+  claim if succeeds and result is some(found) {
+    @wins(found.binder, reference) and identical(some(found.value), @get(found.binder))
+  }
+
+  claim if succeeds and result is none {
+    every binder: Identifier { not @is_candidate(binder, reference) }
+  }
+
+  claim if fails {
+    any binder: Identifier { @is_candidate(binder, reference) }
+  }
+
+  claim if fails {
+    every binder: Identifier { not @wins(binder, reference) }
+  }
+
+  claim if fails Ambiguous(ambiguous) {
+    ambiguous.reference == reference and @lists_rivals(ambiguous.rivals, reference)
+  }
+
+  candidates = @binders.candidates(reference)
+
+  // Only a largest candidate can include all the others.
+  largest = try candidates.max_by(set => set.size())
+  binder = Identifier { ..reference, marks: largest }
+  prove @is_candidate(binder, reference)
+  if not candidates.all(set => largest.includes(set)) {
+    prove every set in candidates {
+      if set.includes(largest) { set == largest }
+    } by {
+      marks.superset_is_larger(set, largest)
+    }
+
+    fail Ambiguous { reference, rivals: @rivals(reference) }
+  }
+
+  Binding { binder, value: @values[binder] }
+}
+
+fn NameTable.rivals(self, reference: Identifier) -> List<Identifier> {
+  claim @lists_rivals(result, reference)
+
+  candidates = @binders.candidates(reference).map(set => Identifier { ..reference, marks: set })
+  prove every binder: Identifier { candidates.has(binder) == @is_candidate(binder, reference) }
+
+  var rivals = List<Identifier>()
+  for at, candidate in candidates {
+    invariant every binder: Identifier {
+      rivals.has(binder) == (candidates[..at].has(binder) and not @is_shadowed(binder, reference))
+    }
+
+    is_shadowed = candidates.any(other => other.marks.exceeds(candidate.marks))
+    prove is_shadowed == @is_shadowed(candidate, reference)
+    if not is_shadowed { rivals.push(candidate) }
+  }
+
+  rivals
+}

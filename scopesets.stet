@@ -18,3 +18,6 @@ pub type NameTable<Value: Owned + Copy> = names.NameTable<Value>
 pub type Binding<Value: Owned + Copy> = names.Binding<Value>
 pub type AlreadyBound = names.AlreadyBound
 pub type Ambiguous = names.Ambiguous
+pub type Lookup<Value: Owned + Copy> = names.Lookup<Value>
+pub type Unbound = names.Unbound
+pub type NearMiss = names.NearMiss

@@ -2,7 +2,7 @@
 
 import ./binders { Binders }
 import ./identifier { Identifier }
-import ./marks { MarkSet }
+import ./marks { Mark, MarkSet }
 
 // Holds a value for each *binder*, which is the name and the marks that it was bound under.
 pub type NameTable<Value: Owned + Copy> { values: Map<Identifier, Value>, binders: Binders }
@@ -28,6 +28,28 @@ Ambiguous is Shown {
   }
 }
 
+// A binding of the right name that isn't a candidate, since the reference lacks `missing`.
+pub data NearMiss { binder: Identifier, missing: MarkSet }
+
+NearMiss is Shown {
+  fn text(self) -> Text { "{@binder} also needs {@missing}" }
+}
+
+// Every binding of the name is a near miss. Those with the fewest missing marks come first.
+pub data Unbound { reference: Identifier, near_misses: List<NearMiss> }
+
+Unbound is Shown {
+  fn text(self) -> Text {
+    if @near_misses.is_empty() { return "{@reference} is unbound" }
+    "{@reference} is unbound: {@near_misses.map(miss => "{miss}").join("; ")}"
+  }
+}
+
+pub type Lookup<Value: Owned + Copy> =
+  | found(Binding<Value>)
+  | ambiguous(Ambiguous)
+  | unbound(Unbound)
+
 // A candidate is a binding of the reference's name, all of whose marks the reference has too.
 pub spec fn NameTable.is_candidate(self, binder: Identifier, reference: Identifier) -> Bool {
   @get(binder) is not none
@@ -42,6 +64,14 @@ pub spec fn NameTable.wins(self, binder: Identifier, reference: Identifier) -> B
   }
 }
 
+pub spec fn NameTable.is_unbound(self, reference: Identifier) -> Bool {
+  every binder: Identifier { not @is_candidate(binder, reference) }
+}
+
+pub spec fn NameTable.is_ambiguous(self, reference: Identifier) -> Bool {
+  not @is_unbound(reference) and every binder: Identifier { not @wins(binder, reference) }
+}
+
 // A candidate is shadowed if another has all of its marks.
 pub spec fn NameTable.is_shadowed(self, binder: Identifier, reference: Identifier) -> Bool {
   any other: Identifier {
@@ -53,6 +83,25 @@ pub spec fn NameTable.lists_rivals(self, rivals: [Identifier], reference: Identi
   every binder: Identifier {
     rivals.has(binder) == (@is_candidate(binder, reference) and not @is_shadowed(binder, reference))
   }
+}
+
+// There's a near miss for each binding of the name and for nothing else, with the marks that the
+// reference lacks, and the nearest are first.
+pub spec fn NameTable.explains(self, misses: [NearMiss], reference: Identifier) -> Bool {
+  is_complete = every binder: Identifier {
+    (any miss in misses { miss.binder == binder })
+      == (@get(binder) is not none and binder.name == reference.name)
+  }
+
+  is_exact = every miss in misses {
+    every mark: Mark {
+      miss.missing.has(mark) == (miss.binder.marks.has(mark) and not reference.marks.has(mark))
+    }
+  }
+
+  is_complete
+    and is_exact
+    and every i in 1..misses.size { misses[i - 1].missing.size() <= misses[i].missing.size() }
 }
 
 pub fn NameTable.new() -> NameTable<Value> {
@@ -102,18 +151,8 @@ pub fn NameTable.resolve(self, reference: Identifier) -> Binding<Value>? fails A
     @wins(found.binder, reference) and identical(some(found.value), @get(found.binder))
   }
 
-  claim if succeeds and result is none {
-    every binder: Identifier { not @is_candidate(binder, reference) }
-  }
-
-  claim if fails {
-    any binder: Identifier { @is_candidate(binder, reference) }
-  }
-
-  claim if fails {
-    every binder: Identifier { not @wins(binder, reference) }
-  }
-
+  claim if succeeds and result is none { @is_unbound(reference) }
+  claim if fails { @is_ambiguous(reference) }
   claim if fails Ambiguous(ambiguous) {
     ambiguous.reference == reference and @lists_rivals(ambiguous.rivals, reference)
   }
@@ -135,6 +174,44 @@ pub fn NameTable.resolve(self, reference: Identifier) -> Binding<Value>? fails A
   }
 
   Binding { binder, value: @values[binder] }
+}
+
+// Like `resolve`, but it explains a reference that has no candidate. That reads every binding of
+// the name, so prefer `resolve` where an unbound name is no error.
+pub fn NameTable.lookup(self, reference: Identifier) -> Lookup<Value> {
+  claim match result {
+    :found(found) =>
+      @wins(found.binder, reference) and identical(some(found.value), @get(found.binder))
+    :ambiguous(ambiguous) => @is_ambiguous(reference)
+      and ambiguous.reference == reference
+      and @lists_rivals(ambiguous.rivals, reference)
+    :unbound(unbound) => @is_unbound(reference)
+      and unbound.reference == reference
+      and @explains(unbound.near_misses, reference)
+  }
+
+  // No capture: a binding that has a macro's mark is never found by a name that lacks it.
+  claim if result is :found(found) {
+    every mark: Mark {
+      reference.marks.has(mark) or not found.binder.marks.has(mark)
+    }
+  }
+
+  winner = @resolve(reference) catch ambiguous { return :ambiguous(ambiguous) }
+  if winner is some(binding) { return :found(binding) }
+  :unbound(Unbound { reference, near_misses: @near_misses(reference) })
+}
+
+fn NameTable.near_misses(self, reference: Identifier) -> List<NearMiss> {
+  claim @explains(result, reference)
+
+  var misses = @binders.all_named(reference.name).map(set => NearMiss {
+    binder: Identifier { ..reference, marks: set },
+    missing: set.difference(reference.marks),
+  })
+
+  misses.sort_by_int(miss => miss.missing.size())
+  misses
 }
 
 fn NameTable.rivals(self, reference: Identifier) -> List<Identifier> {

@@ -1,4 +1,4 @@
-import ./helpers { id }
+import ./helpers { Few, id, set }
 
 // Binds x under each set of marks, to that set's position.
 fn table_of(sets: [List<Int>]) -> NameTable<Int> {
@@ -39,4 +39,78 @@ test "bind refuses a duplicate, and rebind replaces it" {
   expect names.rebind(binder, 8) == 0
   expect names.get(binder) == 8 and names.size() == 1
   expect names.get(id("x", [1, 2, 3])) is none
+}
+
+test "near misses say what's missing, nearest first" {
+  names = table_of([[2, 3, 4], [1, 2]])
+  :unbound(x) = names.lookup(id("x", [1, 4])) else panic("x has no candidate")
+  expect "{x}"
+    == `x{#1, #4} is unbound: x{#1, #2} also needs {#2}; x{#2, #3, #4} also needs {#2, #3}`
+
+  :unbound(y) = names.lookup(id("y", [1])) else panic("y has no binding")
+  expect "{y}" == `y{#1} is unbound`
+}
+
+type Name = x | y
+type Action = bind | rebind
+data Entry { name: Name, marks: Set<Int>, value: Int }
+
+// Checks a lookup against the spec's words, by searching a plain list.
+fn expect_as_in_spec(names: NameTable<Int>, entries: [Entry], name: Name, held: Set<Int>) {
+  reference = id(name.name, held.keys())
+  named = entries.filter(entry => entry.name == name)
+  candidates = named.filter(entry => held.has_all(entry.marks))
+  winners = candidates.filter(entry => candidates.all(other => entry.marks.has_all(other.marks)))
+
+  match names.lookup(reference) {
+    :found(binding) => {
+      expect winners.map(entry => Binding { binder: entry.binder(), value: entry.value })
+        == [binding]
+      expect names.resolve(reference) == binding
+    }
+    :ambiguous(ambiguous) => {
+      rivals =
+        candidates.filter(entry => candidates.count(other => other.marks.has_all(entry.marks)) == 1)
+      expect winners.is_empty() and rivals.size >= 2
+      expect ambiguous.rivals.size == rivals.size
+      expect rivals.all(entry => ambiguous.rivals.has(entry.binder()))
+      expect names.resolve(reference) fails Ambiguous { .. }
+    }
+    :unbound(unbound) => {
+      expect candidates.is_empty() and names.resolve(reference) is none
+      expect unbound.near_misses.size == named.size
+      expect unbound.near_misses.map(miss => miss.missing.size()).is_sorted()
+      for entry in named {
+        missing = set(entry.marks.difference(held).keys())
+        expect unbound.near_misses.has(NearMiss { binder: entry.binder(), missing })
+      }
+    }
+  }
+}
+
+fn Entry.binder(self) -> Identifier { id(@name.name, @marks.keys()) }
+
+test "every reference gets the answer that the spec gives" (
+  steps: List<(Action, Name, List<Few>)>,
+) {
+  var names = NameTable<Int>.new(), entries = List<Entry>()
+  for value, (action, name, numbers) in steps {
+    entry = Entry { name, marks: Set.of(numbers.map(number => Int(number))), value }
+    earlier = entries.find_where(other => other.name == name and other.marks == entry.marks)
+    match (action, earlier) {
+      (:bind, some(_)) => expect names.bind(entry.binder(), value) fails AlreadyBound { .. }
+      (:bind, none) => names.bind(entry.binder(), value)
+      (:rebind, some(at)) =>
+        expect names.rebind(entry.binder(), value) == replace(edit entries[at].value, value)
+      (:rebind, none) => expect names.rebind(entry.binder(), value) is none
+    }
+
+    if earlier is none { entries.push(entry) }
+  }
+
+  expect names.size() == entries.size
+  for subset in 0..32 {
+    held = Set.of([1, 2, 3, 4, 5].filter(number => ((subset >> (number - 1)) & 1) == 1))
+    for name in Name.all { expect_as_in_spec(names, entries, name, held) }
+  }
 }

@@ -7,12 +7,16 @@ import ./src/change
 import ./src/identifier
 import ./src/marks
 import ./src/names
+import ./src/syntax
 
 pub type Mark = marks.Mark
 pub type MarkSet = marks.MarkSet
 pub type MarkSource = marks.MarkSource
 pub type Change = change.Change
 pub type Identifier = identifier.Identifier
+
+pub type Syntax<Atom: Owned + Copy> = syntax.Syntax<Atom>
+pub type Shape<Atom: Owned + Copy> = syntax.Shape<Atom>
 
 pub type NameTable<Value: Owned + Copy> = names.NameTable<Value>
 pub type Binding<Value: Owned + Copy> = names.Binding<Value>

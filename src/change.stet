@@ -76,3 +76,21 @@ pub proof fn combined_is_in_turn(set: MarkSet, first: Change, next: Change) {
     next.applied_to(first.applied_to(set)),
   )
 }
+
+// Two changes that always have the same effect are equal.
+pub proof fn same_effect_is_equal(a: Change, b: Change) {
+  require every mark: Mark {
+    a.leaves(mark, false) == b.leaves(mark, false) and a.leaves(mark, true) == b.leaves(mark, true)
+  }
+
+  claim a == b
+
+  marks.same_marks_are_equal(a.flipped, b.flipped)
+  marks.same_marks_are_equal(a.cleared, b.cleared)
+}
+
+pub proof fn then_is_associative(a: Change, b: Change, c: Change) {
+  claim a.then(b.then(c)) == a.then(b).then(c)
+
+  same_effect_is_equal(a.then(b.then(c)), a.then(b).then(c))
+}

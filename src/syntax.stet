@@ -1,0 +1,87 @@
+// Fragments of syntax, which are marked lazily.
+
+import ./change { Change, combined_is_in_turn, same_effect_is_equal, then_is_associative }
+import ./identifier { Identifier }
+import ./marks { Mark }
+
+// The top layer of a fragment. An atom is anything of yours that takes no marks, such as a number,
+// a run of a template's text, or a tag that says what kind of group it heads.
+pub type Shape<Atom: Owned + Copy> = identifier(Identifier) | atom(Atom) | group(List<Syntax<Atom>>)
+
+// An immutable tree, whose copies share their memory. A change to its marks waits at the top, and
+// moves down a layer when that's opened, so marking a fragment doesn't visit what's in it.
+pub type Syntax<Atom: Owned + Copy> {
+  shape: Frozen<Shape<Atom>>,
+  pending: Change,
+
+  // Where it came from, for your error messages: an offset, a line or an index of your own.
+  pub readonly origin: Int?,
+}
+
+pub fn Syntax.new(take shape: Shape<Atom>, origin: Int? = none) -> Syntax<Atom> {
+  Syntax { shape: Frozen.of(shape), pending: Change.nothing(), origin }
+}
+
+// Returns the fragment with the change made to every identifier in it.
+pub fn Syntax.apply(self, change: Change) -> Syntax<Atom> {
+  Syntax { shape: @shape, pending: @pending.then(change), origin: @origin }
+}
+
+pub fn Syntax.add(self, mark: Mark) -> Syntax<Atom> { @apply(Change.add(mark)) }
+pub fn Syntax.remove(self, mark: Mark) -> Syntax<Atom> { @apply(Change.remove(mark)) }
+pub fn Syntax.flip(self, mark: Mark) -> Syntax<Atom> { @apply(Change.flip(mark)) }
+
+// Returns the top layer, with its marks up to date.
+pub fn Syntax.open(self) -> Shape<Atom> {
+  match @shape {
+    :identifier(identifier) => :identifier(identifier.apply(@pending))
+    :atom(atom) => :atom(atom)
+    :group(children) => :group(children.map(child => child.apply(@pending)))
+  }
+}
+
+// Returns the identifier that this fragment is, or none for an atom or a group.
+pub fn Syntax.identifier(self) -> Identifier? {
+  :identifier(identifier) = @shape else return none
+  identifier.apply(@pending)
+}
+
+// Returns one child without visiting the rest, or none unless this is a group that has it.
+pub fn Syntax.child(self, index: Int) -> Syntax<Atom>? {
+  :group(children) = @shape else return none
+  (try children.get(index)).apply(@pending)
+}
+
+// These lemmas give proved.stet what it needs to know of the private fields.
+
+pub proof fn changes_move_down(fragment: Syntax<Int>, next: Change) {
+  claim if fragment.shape is :identifier(inner) {
+    inner.apply(fragment.pending.then(next)) == inner.apply(fragment.pending).apply(next)
+  }
+
+  claim if fragment.shape is :group(children) {
+    every child in children {
+      child.pending.then(fragment.pending.then(next))
+        == child.pending.then(fragment.pending).then(next)
+    }
+  }
+
+  if fragment.shape is :identifier(inner) {
+    combined_is_in_turn(inner.marks, fragment.pending, next)
+  }
+
+  if fragment.shape is :group(children) {
+    prove every child in children {
+      child.pending.then(fragment.pending.then(next))
+        == child.pending.then(fragment.pending).then(next)
+    } by {
+      then_is_associative(child.pending, fragment.pending, next)
+    }
+  }
+}
+
+pub proof fn flips_cancel(fragment: Syntax<Int>, mark: Mark) {
+  claim fragment.flip(mark).flip(mark).pending == fragment.pending
+
+  same_effect_is_equal(fragment.flip(mark).flip(mark).pending, fragment.pending)
+}

@@ -52,6 +52,56 @@ pub fn Syntax.child(self, index: Int) -> Syntax<Atom>? {
   (try children.get(index)).apply(@pending)
 }
 
+// Comparing the fields would tell apart fragments that differ only in where their changes wait.
+// This and printing keep their own stacks, so that no fragment is too deep for them.
+Syntax<Atom: Owned + Copy + Equal> is Equal {
+  fn equals(self, other: Syntax<Atom>) -> Bool {
+    var pairs: List<(Syntax<Atom>, Syntax<Atom>)> = [(self, other)]
+    while pairs.pop() is some((left, right)) {
+      if left.origin != right.origin { return false }
+      match (left.open(), right.open()) {
+        (:identifier(a), :identifier(b)) if a == b => {}
+        (:atom(a), :atom(b)) if a == b => {}
+        (:group(a), :group(b)) if a.size == b.size => for i, child in a {
+          pairs.push((child, b[i]))
+        }
+        else => return false
+      }
+    }
+
+    true
+  }
+}
+
+// A fragment prints as an S-expression, such as `(f{#1} 2)`.
+Syntax<Atom: Owned + Copy + Shown> is Shown {
+  fn text(self) -> Text {
+    var text = "", unprinted: List<Piece<Atom>> = [:fragment(self)]
+    while unprinted.pop() is some(piece) {
+      match piece {
+        :space => text.add(" ")
+        :close => text.add(")")
+        :fragment(fragment) => match fragment.open() {
+          :identifier(identifier) => text.add("{identifier}")
+          :atom(atom) => text.add("{atom}")
+          :group(children) => {
+            text.add("(")
+            unprinted.push(:close)
+            for index, child in reverse children {
+              unprinted.push(:fragment(child))
+              if index > 0 { unprinted.push(:space) }
+            }
+          }
+        }
+      }
+    }
+
+    text
+  }
+}
+
+type Piece<Atom: Owned + Copy> = fragment(Syntax<Atom>) | space | close
+
 // These lemmas give proved.stet what it needs to know of the private fields.
 
 pub proof fn changes_move_down(fragment: Syntax<Int>, next: Change) {

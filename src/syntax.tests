@@ -24,6 +24,38 @@ test "a part that isn't there is none" {
   expect leaf("x", []).child(0) is none
 }
 
+fn group_of(take children: List<Syntax<Int>>) -> Syntax<Int> { Syntax.new(:group(children)) }
+
+test "fragments are equal wherever their changes wait" {
+  expect group_of([leaf("x", [])]).add(mark(1)) == group_of([leaf("x", [1])])
+  expect group_of([]).add(mark(1)) == group_of([])
+}
+
+test "fragments differ if any part does" {
+  parts: List<Syntax<Int>> = [
+    leaf("x", []),
+    leaf("x", [1]),
+    leaf("y", []),
+    Syntax.new(:atom(1)),
+    Syntax.new(:atom(2)),
+    Syntax.new(:atom(2), origin: 9),
+    group_of([]),
+    group_of([leaf("x", [])]),
+  ]
+
+  for i, a in parts {
+    for j, b in parts {
+      expect (group_of([parts[0], a]) == group_of([parts[0], b])) == (i == j)
+    }
+  }
+}
+
+test "a fragment prints with its marks up to date" {
+  fragment =
+    group_of([leaf("f", [2]), group_of([]), group_of([Syntax.new(:atom(7)), leaf("x", [])])])
+  expect "{fragment.add(mark(1))}" == `(f{#1, #2} () (7 x{#1}))`
+}
+
 // The plain model: a tree whose every identifier is changed at once.
 data Tree { origin: Int, node: Node }
 type Node = identifier(List<Int>) | atom(Int) | group(List<Tree>)

@@ -1,0 +1,114 @@
+// A hygienic expander for a tiny language, which has numbers, calls and these two forms:
+//
+//     (let (NAME VALUE) BODY)
+//     (macro (NAME PARAMETER…) TEMPLATE BODY)
+//
+// Its output numbers each variable, to show which binding a name refers to.
+
+import scopesets { Identifier, MarkSource, NameTable, Syntax }
+
+type Form = Syntax<Int>
+data Macro { parameters: List<Identifier>, template: Form }
+type Meaning = variable(Text) | macro(Macro) | let_keyword | macro_keyword
+
+pub data ExpandError { origin: Int?, message: Text }
+
+type Expander { marks: MarkSource, names: NameTable<Meaning>, variable_count: Int = 0 }
+
+pub fn expand(program: Form) -> Text {
+  var names = NameTable<Meaning>.new()
+  names.bind(Identifier("let"), :let_keyword)
+  names.bind(Identifier("macro"), :macro_keyword)
+  for name in ["if", "list", "+"] { names.bind(Identifier(name), :variable(name)) }
+
+  var expander = Expander { marks: MarkSource.new(), names }
+  expander.expand(program)
+}
+
+fn Expander.expand(edit self, form: Form) -> Text {
+  max_depth 500  // A macro that's passed to itself could expand forever.
+
+  match form.open() {
+    :atom(number) => "{number}"
+    :identifier(_) => {
+      some(:variable(name)) = @meaning(form) else fail error_at(form, "expected a variable")
+      name
+    }
+    :group(parts) => {
+      head = parts.first() else fail error_at(form, "a call can't be empty")
+      match @meaning(head) {
+        some(:let_keyword) => @expand_let(form)
+        some(:macro_keyword) => @expand(@define_macro(form))
+        some(:macro(macro)) => @expand(@use_macro(macro, form))
+        some(:variable(_)) | none => "({parts.map(part => @expand(part)).join(" ")})"
+      }
+    }
+  }
+}
+
+// Returns none if the form isn't an identifier.
+fn Expander.meaning(self, form: Form) -> Meaning? {
+  match @names.lookup(try form.identifier()) {
+    :found(binding) => binding.value
+    :ambiguous(ambiguous) => fail error_at(form, "{ambiguous}")
+    :unbound(unbound) => fail error_at(form, "{unbound}")
+  }
+}
+
+// A binding form puts one fresh mark on both its name and its body. Returns the marked body.
+fn Expander.bind_in(edit self, name: Form, meaning: Meaning, body: Form) -> Form {
+  scope = @marks.fresh()
+  @names.bind(identifier_of(name).add(scope), meaning)
+  body.add(scope)
+}
+
+fn Expander.expand_let(edit self, form: Form) -> Text {
+  [_, pair, body] = parts_of(form) else fail error_at(form, "expected (let (NAME VALUE) BODY)")
+  [name, value] = parts_of(pair) else fail error_at(pair, "expected (NAME VALUE)")
+  @variable_count += 1
+  variable = "{identifier_of(name).name}_{@variable_count}"
+  marked_body = @bind_in(name, :variable(variable), body)
+  "(let ({variable} {@expand(value)}) {@expand(marked_body)})"
+}
+
+// Returns the body in which the macro can be used.
+fn Expander.define_macro(edit self, form: Form) -> Form {
+  [_, pattern, template, body] =
+    parts_of(form) else fail error_at(form, "expected (macro PATTERN TEMPLATE BODY)")
+  words = parts_of(pattern)
+  name = words.first() else fail error_at(pattern, "a macro needs a name")
+  macro = Macro { parameters: words[1..].map(identifier_of), template }
+  @bind_in(name, :macro(macro), body)
+}
+
+// A fresh mark is flipped on the way in and again on the way out. That restores the arguments, and
+// leaves the mark on just what the template inserted.
+fn Expander.use_macro(edit self, macro: Macro, call: Form) -> Form {
+  inserted = @marks.fresh()
+  parts = parts_of(call.flip(inserted))
+  arguments = parts[1..]
+  if arguments.size != macro.parameters.size { fail error_at(call, "wrong number of arguments") }
+  fill(macro.template, macro.parameters, arguments).flip(inserted)
+}
+
+fn fill(template: Form, parameters: [Identifier], arguments: [Form]) -> Form {
+  match template.open() {
+    :identifier(name) if parameters.find(name) is some(index) => arguments[index]
+    :identifier(_) | :atom(_) => template
+    :group(parts) =>
+      Syntax.new(:group(parts.map(part => fill(part, parameters, arguments))), template.origin)
+  }
+}
+
+fn parts_of(form: Form) -> List<Form> {
+  :group(parts) = form.open() else fail error_at(form, "expected a list")
+  parts
+}
+
+fn identifier_of(form: Form) -> Identifier {
+  form.identifier() else fail error_at(form, "expected a name")
+}
+
+fn error_at(form: Form, message: Str) -> ExpandError {
+  ExpandError { origin: form.origin, message }
+}

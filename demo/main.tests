@@ -1,0 +1,35 @@
+test "each sample shows what its title says" {
+  expect samples.map(sample => expansion_or_error(sample.1)) == [
+    "(let (tmp_1 5) (let (tmp_2 0) (if tmp_2 tmp_2 tmp_1)))",
+    "(let (list_1 1) (list list_1 list_1))",
+    `error at offset 64: it{#1, #3} is unbound: it{#2, #3} also needs {#2}`,
+  ]
+}
+
+test "two uses of one macro get different temporaries" {
+  expect expansion_or_error("(macro (keep a) (let (tmp 1) (+ a tmp)) (keep (keep 0)))")
+    == "(let (tmp_1 1) (+ (let (tmp_2 1) (+ 0 tmp_2)) tmp_1))"
+}
+
+test "a name that the user passes in binds the user's code, and not the template's" {
+  expect expansion_or_error(
+    "(macro (bind name body) (let (x 1) (let (name 2) (+ x body))) (bind x x))"
+  ) == "(let (x_1 1) (let (x_2 2) (+ x_1 x_2)))"
+}
+
+test "a macro that a macro defines keeps the names that it was defined with" {
+  source =
+    "(macro (define name body) (let (x 1) (macro (name) x body)) (define get (let (x 2) (get))))"
+  expect expansion_or_error(source) == "(let (x_1 1) (let (x_2 2) x_1))"
+}
+
+test "a keyword can be shadowed" {
+  expect expansion_or_error("(let (let 1) (let 2))") == "(let (let_1 1) (let_1 2))"
+}
+
+test "a bad program is refused" {
+  expect expansion_or_error("(let (x) x)") == "error at offset 5: expected (NAME VALUE)"
+  expect expansion_or_error("(macro (f a) a (f))")
+    == "error at offset 15: wrong number of arguments"
+  expect expansion_or_error("(macro (f g) (g g) (f f))") fails TooDeep {}
+}

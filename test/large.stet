@@ -1,0 +1,85 @@
+// Runs the package on inputs far larger than the other tests' and checks its answers. The times are
+// only printed.
+
+import scopesets { Identifier, MarkSource, NameTable, Syntax }
+
+fn check(holds: Bool) {
+  if not holds { panic("wrong answer") }
+}
+
+fn one_name_bound_by_many_macro_uses(count: Size) {
+  var marks = MarkSource.new(), names = NameTable<Int>.new()
+  tmp = Identifier("tmp").add(marks.fresh())
+  binders = List.filled_by(count, _ => tmp.add(marks.fresh()))
+  for value, binder in binders { names.bind(binder, value) }
+  for value, binder in binders {
+    check(names.resolve(binder.add(marks.fresh()))?.value == value)
+  }
+
+  check(names.lookup(tmp) is :unbound(unbound) and unbound.near_misses.size == count)
+}
+
+// Each level binds a name, refers to it, and marks the levels inside it.
+fn nested_scopes(depth: Size, name_at: fn(Int) -> Text) {
+  var body = Syntax<Int>.new(:atom(0))
+  for level in reverse 0..depth {
+    body = Syntax.new(:group([Syntax.new(:identifier(Identifier(name_at(level)))), body]))
+  }
+
+  var marks = MarkSource.new(), names = NameTable<Int>.new()
+  for level in 0..depth {
+    :group([name, inner]) = body.add(marks.fresh()).open() else panic("each level is a pair")
+    binder = name.identifier() else panic("each level has a name")
+    names.bind(binder, level)
+    check(names.resolve(binder.add(marks.fresh()))?.value == level)
+    body = inner
+  }
+}
+
+fn many_flips_of_a_wide_fragment(count: Size) {
+  var marks = MarkSource.new()
+  x = Syntax<Int>.new(:identifier(Identifier("x")))
+  original = Syntax<Int>.new(:group(List.filled(count, x))).add(marks.fresh())
+  var fragment = original
+  for _ in 0..count {
+    mark = marks.fresh()
+    fragment = fragment.flip(mark).flip(mark)
+  }
+
+  check(fragment == original)
+}
+
+fn a_deep_fragment(depth: Size) {
+  var fragment = Syntax<Int>.new(:atom(0))
+  for _ in 0..depth { fragment = Syntax.new(:group([fragment])) }
+  check("{fragment}".size == 2 * depth + 1 and fragment != fragment.child(0))
+}
+
+fn many_rivals(count: Size) {
+  var marks = MarkSource.new(), names = NameTable<Int>.new(), reference = Identifier("x")
+  for value in 0..count {
+    mark = marks.fresh()
+    names.bind(Identifier("x").add(mark), value)
+    reference = reference.add(mark)
+  }
+
+  check(names.lookup(reference) is :ambiguous(ambiguous) and ambiguous.rivals.size == count)
+}
+
+fn timed<E>(title: Str, run: fn() fails E) {
+  start = Clock.monotonic()
+  run()
+  Console.print("{title}: {(Clock.monotonic() - start).ms()} ms")
+}
+
+fn main() {
+  timed("1,000,000 bindings of one name", () => one_name_bound_by_many_macro_uses(1_000_000))
+  timed("10,000 nested scopes", () => nested_scopes(10_000, level => "x{level}"))
+  timed("1,000 nested scopes that bind one name", () => nested_scopes(1_000, _ => "x"))
+  timed(
+    "1,000,000 identifiers, flipped 2,000,000 times",
+    () => many_flips_of_a_wide_fragment(1_000_000),
+  )
+  timed("a fragment 1,000,000 deep", () => a_deep_fragment(1_000_000))
+  timed("10,000 rivals", () => many_rivals(10_000))
+}

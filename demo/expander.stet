@@ -7,6 +7,9 @@
 
 import scopesets { Identifier, MarkSource, NameTable, Syntax }
 
+// Without a limit, a macro that's passed to itself could expand forever.
+const max_nesting = 500
+
 type Form = Syntax<Int>
 data Macro { parameters: List<Identifier>, template: Form }
 type Meaning = variable(Text) | macro(Macro) | let_keyword | macro_keyword
@@ -26,7 +29,7 @@ pub fn expand(program: Form) -> Text {
 }
 
 fn Expander.expand(edit self, form: Form) -> Text {
-  max_depth 500  // A macro that's passed to itself could expand forever.
+  max_depth max_nesting
 
   match form.open() {
     :atom(number) => "{number}"
@@ -92,6 +95,8 @@ fn Expander.use_macro(edit self, macro: Macro, call: Form) -> Form {
 }
 
 fn fill(template: Form, parameters: [Identifier], arguments: [Form]) -> Form {
+  max_depth max_nesting
+
   match template.open() {
     :identifier(name) if parameters.find(name) is some(index) => arguments[index]
     :identifier(_) | :atom(_) => template

@@ -3,6 +3,8 @@
 
 pub module
 
+must only panic explicitly
+
 import ./src/change
 import ./src/identifier
 import ./src/marks

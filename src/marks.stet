@@ -128,6 +128,7 @@ pub proof fn same_marks_are_equal(a: MarkSet, b: MarkSet) {
   prove every number in a.numbers { a.has(Mark { number }) and b.numbers.has(number) }
   prove every number in b.numbers { b.has(Mark { number }) and a.numbers.has(number) }
 
+  // There's only one way to list the same numbers in rising order.
   same_members_sorted(a.numbers.value, b.numbers.value, (x, y) => x < y)
 }
 
@@ -173,7 +174,6 @@ fn merge_rising(left: [Int], right: [Int], how: Merge) -> List<Int> {
   var merged = List<Int>(), i = 0, j = 0
   merged.reserve(left.size + if how.keeps_right_only { right.size } else { 0 })
   while i < left.size or j < right.size {
-    invariant is_rising(merged)
     invariant every n: Int {
       merged.has(n)
         == (how.keeps(left.has(n), right.has(n))

@@ -2,6 +2,7 @@
 // answers as marks applied at once. They're proved for fragments whose atoms are Ints.
 
 import ./src/change { Change }
+import ./src/identifier { Identifier }
 import ./src/marks { Mark }
 import ./src/syntax { Shape, Syntax }
 
@@ -22,6 +23,17 @@ pub proof fn marking_reaches_every_part(fragment: Syntax<Int>, edits: Change) {
   }
 
   syntax.changes_move_down(fragment, edits)
+}
+
+// So the law above also covers `add`, `remove` and `flip`.
+pub proof fn single_marks_are_changes(fragment: Syntax<Int>, name: Identifier, mark: Mark) {
+  claim identical(fragment.add(mark), fragment.apply(Change.add(mark)))
+  claim identical(fragment.remove(mark), fragment.apply(Change.remove(mark)))
+  claim identical(fragment.flip(mark), fragment.apply(Change.flip(mark)))
+
+  claim name.add(mark) == name.apply(Change.add(mark))
+  claim name.remove(mark) == name.apply(Change.remove(mark))
+  claim name.flip(mark) == name.apply(Change.flip(mark))
 }
 
 // The two shortcuts give the answers that opening does.

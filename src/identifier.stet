@@ -12,6 +12,11 @@ Identifier is Shown {
 pub fn Identifier.new(name: Str) -> Identifier { Identifier { name, marks: MarkSet.new() } }
 
 pub fn Identifier.apply(self, change: Change) -> Identifier {
+  claim result.name == @name
+  claim every mark: Mark {
+    result.marks.has(mark) == change.leaves(mark, @marks.has(mark))
+  }
+
   Identifier { name: @name, marks: change.applied_to(@marks) }
 }
 

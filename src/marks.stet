@@ -12,15 +12,18 @@ Mark is Shown {
 // Hands out marks. Every source counts from #1, so use just one for all the syntax and tables that
 // can meet. It's unique because a copy would hand out the same marks again.
 pub unique type MarkSource { issued: Int }
+  // No method, even one that's added later, makes it forget a mark that it has handed out.
+  claim every method {
+    every mark: Mark {
+      if (old self).has_issued(mark) { @has_issued(mark) }
+    }
+  }
 
 pub fn MarkSource.new() -> MarkSource { MarkSource { issued: 0 } }
 
 // Returns a mark that this source has never returned before.
 pub fn MarkSource.fresh(edit self) -> Mark {
   claim @has_issued(result) and not (old self).has_issued(result)
-  claim every mark: Mark {
-    if (old self).has_issued(mark) { @has_issued(mark) }
-  }
 
   @issued += 1
   Mark { number: @issued }

@@ -21,9 +21,12 @@ pub unique type MarkSource { issued: Int }
 
 pub fn MarkSource.new() -> MarkSource { MarkSource { issued: 0 } }
 
-// Returns a mark that this source has never returned before.
+// Returns a mark that this source has never returned before. Newer marks are greater.
 pub fn MarkSource.fresh(edit self) -> Mark {
   claim @has_issued(result) and not (old self).has_issued(result)
+  claim every mark: Mark {
+    if (old self).has_issued(mark) { mark < result }
+  }
 
   @issued += 1
   Mark { number: @issued }
@@ -72,12 +75,21 @@ pub fn MarkSet.has(self, mark: Mark) -> Bool { @numbers.has(mark.number) }
 // Returns the marks, oldest first.
 pub fn MarkSet.list(self) -> List<Mark> {
   claim every mark: Mark { result.has(mark) == @has(mark) }
+  claim every i in 1..result.size { result[i - 1] < result[i] }
+  claim result.size == @size()
 
   @numbers.map(number => Mark { number })
 }
 
 // Returns the mark that was made last, or none if the set is empty.
-pub fn MarkSet.newest(self) -> Mark? { Mark { number: try @numbers.last() } }
+pub fn MarkSet.newest(self) -> Mark? {
+  claim if result is some(newest) { @has(newest) }
+  claim every mark: Mark {
+    if @has(mark) { result is some(newest) and mark <= newest }
+  }
+
+  Mark { number: try @numbers.last() }
+}
 
 // Whether this set has every mark of `other`.
 pub fn MarkSet.includes(self, other: MarkSet) -> Bool {

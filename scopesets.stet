@@ -4,6 +4,7 @@
 pub module
 
 must only panic explicitly
+must terminate
 
 import ./src/change
 import ./src/identifier

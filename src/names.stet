@@ -153,6 +153,7 @@ pub fn NameTable.resolve(self, reference: Identifier) -> Binding<Value>? fails A
 
   claim if succeeds and result is none { @is_unbound(reference) }
   claim if fails { @is_ambiguous(reference) }
+  claim never panics
   claim if fails Ambiguous(ambiguous) {
     ambiguous.reference == reference and @lists_rivals(ambiguous.rivals, reference)
   }
@@ -173,7 +174,8 @@ pub fn NameTable.resolve(self, reference: Identifier) -> Binding<Value>? fails A
     fail Ambiguous { reference, rivals: @rivals(reference) }
   }
 
-  Binding { binder, value: @values[binder] }
+  // With a plain index here, an importer's release would reject the guard as unproved.
+  Binding { binder, value: @get(binder) else panic("every binder has a value") }
 }
 
 // Like `resolve`, but it explains a reference that has no candidate. That reads every binding of

@@ -18,6 +18,14 @@ pub type Syntax<Atom: Owned + Copy> {
   pub readonly origin: Int?,
 }
 
+// How many identifiers, atoms and groups it has. A part that's shared counts each time it appears.
+spec fn Syntax.part_count(self) -> Int {
+  claim result >= 1
+
+  :group(children) = @shape else return 1
+  1 + children.sum(child => child.part_count())
+}
+
 pub fn Syntax.new(take shape: Shape<Atom>, origin: Int? = none) -> Syntax<Atom> {
   Syntax { shape: Frozen.of(shape), pending: Change.nothing(), origin }
 }
@@ -33,6 +41,10 @@ pub fn Syntax.flip(self, mark: Mark) -> Syntax<Atom> { @apply(Change.flip(mark))
 
 // Returns the top layer, with its marks up to date.
 pub fn Syntax.open(self) -> Shape<Atom> {
+  claim if result is :group(children) {
+    @part_count() == 1 + children.sum(child => child.part_count())
+  }
+
   match @shape {
     :identifier(identifier) => :identifier(identifier.apply(@pending))
     :atom(atom) => :atom(atom)
@@ -56,13 +68,21 @@ pub fn Syntax.child(self, index: Int) -> Syntax<Atom>? {
 // This and printing keep their own stacks, so that no fragment is too deep for them.
 Syntax<Atom: Owned + Copy + Equal> is Equal {
   fn equals(self, other: Syntax<Atom>) -> Bool {
+    claim terminates
+
     var pairs: List<(Syntax<Atom>, Syntax<Atom>)> = [(self, other)]
     while pairs.pop() is some((left, right)) {
+      decreases pairs.sum(pair => pair.0.part_count())
+
+      spec waiting = pairs.sum(pair => pair.0.part_count())
       if left.origin != right.origin { return false }
       match (left.open(), right.open()) {
         (:identifier(a), :identifier(b)) if a == b => {}
         (:atom(a), :atom(b)) if a == b => {}
         (:group(a), :group(b)) if a.size == b.size => for i, child in a {
+          invariant pairs.sum(pair => pair.0.part_count())
+            == waiting + a[..i].sum(pushed => pushed.part_count())
+
           pairs.push((child, b[i]))
         }
         else => return false
@@ -76,8 +96,13 @@ Syntax<Atom: Owned + Copy + Equal> is Equal {
 // A fragment prints as an S-expression, such as `(f{#1} 2)`.
 Syntax<Atom: Owned + Copy + Shown> is Shown {
   fn text(self) -> Text {
+    claim terminates
+
     var text = "", unprinted: List<Piece<Atom>> = [:fragment(self)]
     while unprinted.pop() is some(piece) {
+      decreases unprinted.sum(next => next.max_steps())
+
+      spec waiting = unprinted.sum(next => next.max_steps())
       match piece {
         :space => text.add(" ")
         :close => text.add(")")
@@ -88,6 +113,9 @@ Syntax<Atom: Owned + Copy + Shown> is Shown {
             text.add("(")
             unprinted.push(:close)
             for index, child in reverse children {
+              invariant unprinted.sum(next => next.max_steps())
+                <= waiting + 1 + 3 * children[index..].sum(pushed => pushed.part_count())
+
               unprinted.push(:fragment(child))
               if index > 0 { unprinted.push(:space) }
             }
@@ -101,6 +129,12 @@ Syntax<Atom: Owned + Copy + Shown> is Shown {
 }
 
 type Piece<Atom: Owned + Copy> = fragment(Syntax<Atom>) | space | close
+
+// Each part of a fragment takes a step to print, and perhaps one to close. All but the outermost
+// may take a third, for a space.
+spec fn Piece.max_steps(self) -> Int {
+  if self is :fragment(fragment) { 3 * fragment.part_count() - 1 } else { 1 }
+}
 
 // These lemmas give proved.stet what it needs to know of the private fields.
 

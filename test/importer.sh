@@ -1,0 +1,36 @@
+#!/bin/sh
+# Adds the package to a new project, to check that a program which uses it can be released, and
+# what README.md says about panics and loops.
+set -eu
+
+package=$PWD
+project=$(mktemp -d)
+trap 'rm -rf "$project"' EXIT
+cd "$project"
+cp "$package/package.stet" .
+
+stet add "$package" local/scopesets > notice 2>&1 || { cat notice; exit 1; }
+told='has 1 call of `panic`, 1 unproved guard that could panic and 2 loops that may not terminate'
+if ! grep -qF "$told" notice; then
+  echo "README.md no longer explains what an importer is told:"
+  cat notice
+  exit 1
+fi
+
+# Those loops don't stop a program that has to end, even if its atoms aren't Ints.
+mkdir src
+cat > src/main.stet <<'END'
+must terminate
+
+import local/scopesets { Identifier, MarkSource, NameTable, Syntax }
+
+fn main() {
+  var marks = MarkSource.new(), names = NameTable<Text>.new()
+  x = Identifier("x").add(marks.fresh())
+  names.bind(x, "a variable")
+  fragment = Syntax<Text>.new(:group([Syntax.new(:atom("call")), Syntax.new(:identifier(x))]))
+  Console.print("{fragment} {fragment == fragment.flip(marks.fresh())}")
+  Console.print("{names.lookup(x) is :found(_)}")
+}
+END
+stet release

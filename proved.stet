@@ -46,6 +46,17 @@ pub proof fn shortcuts_agree_with_opening(fragment: Syntax<Int>, index: Int) {
   }
 }
 
+// `==` sees all that opening does, and nothing else, such as where a change is waiting.
+pub proof fn equality_agrees_with_opening(left: Syntax<Int>, right: Syntax<Int>) {
+  claim (left == right)
+    == (left.origin == right.origin and match (left.open(), right.open()) {
+      (:identifier(a), :identifier(b)) => a == b
+      (:atom(a), :atom(b)) => a == b
+      (:group(a), :group(b)) => a.size == b.size and every i in 0..a.size { a[i].reads_like(b[i]) }
+      else => false
+    })
+}
+
 // Flipping a mark twice restores a whole fragment.
 pub proof fn flipping_twice_restores(fragment: Syntax<Int>, mark: Mark) {
   claim identical(fragment.flip(mark).flip(mark), fragment)

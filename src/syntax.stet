@@ -27,11 +27,15 @@ spec fn Syntax.part_count(self) -> Int {
 }
 
 pub fn Syntax.new(take shape: Shape<Atom>, origin: Int? = none) -> Syntax<Atom> {
+  claim result.origin == origin
+
   Syntax { shape: Frozen.of(shape), pending: Change.nothing(), origin }
 }
 
 // Returns the fragment with the change made to every identifier in it.
 pub fn Syntax.apply(self, change: Change) -> Syntax<Atom> {
+  claim result.origin == @origin
+
   Syntax { shape: @shape, pending: @pending.then(change), origin: @origin }
 }
 
@@ -64,22 +68,57 @@ pub fn Syntax.child(self, index: Int) -> Syntax<Atom>? {
   (try children.get(index)).apply(@pending)
 }
 
+// Whether two fragments show the same origins, structure, atoms, names and marks, however far
+// they're opened.
+pub spec fn Syntax.reads_like<Atom: Owned + Copy + Equal>(self, other: Syntax<Atom>) -> Bool {
+  @origin == other.origin and shapes_match(@shape, @pending, other.shape, other.pending)
+}
+
+// Whether two shapes are the same once each has had its change made all the way down.
+spec fn shapes_match<Atom: Owned + Copy + Equal>(
+  left: Shape<Atom>,
+  left_change: Change,
+  right: Shape<Atom>,
+  right_change: Change,
+) -> Bool {
+  match (left, right) {
+    (:identifier(a), :identifier(b)) => a.apply(left_change) == b.apply(right_change)
+    (:atom(a), :atom(b)) => a == b
+    (:group(a), :group(b)) => a.size == b.size and every i in 0..a.size {
+      a[i].origin == b[i].origin
+        and shapes_match(
+          a[i].shape,
+          a[i].pending.then(left_change),
+          b[i].shape,
+          b[i].pending.then(right_change),
+        )
+    }
+    else => false
+  }
+}
+
 // Comparing the fields would tell apart fragments that differ only in where their changes wait.
 // This and printing keep their own stacks, so that no fragment is too deep for them.
 Syntax<Atom: Owned + Copy + Equal> is Equal {
   fn equals(self, other: Syntax<Atom>) -> Bool {
+    claim result == @reads_like(other)
     claim terminates
 
     var pairs: List<(Syntax<Atom>, Syntax<Atom>)> = [(self, other)]
     while pairs.pop() is some((left, right)) {
+      invariant @reads_like(other) == every pair in pairs { pair.0.reads_like(pair.1) }
       decreases pairs.sum(pair => pair.0.part_count())
 
+      spec rest = pairs
       spec waiting = pairs.sum(pair => pair.0.part_count())
       if left.origin != right.origin { return false }
       match (left.open(), right.open()) {
         (:identifier(a), :identifier(b)) if a == b => {}
         (:atom(a), :atom(b)) if a == b => {}
         (:group(a), :group(b)) if a.size == b.size => for i, child in a {
+          invariant (every pair in pairs { pair.0.reads_like(pair.1) })
+            == ((every pair in rest { pair.0.reads_like(pair.1) })
+              and every k in 0..i { a[k].reads_like(b[k]) })
           invariant pairs.sum(pair => pair.0.part_count())
             == waiting + a[..i].sum(pushed => pushed.part_count())
 

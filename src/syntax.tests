@@ -39,12 +39,22 @@ test "fragments differ if any part does" {
     Syntax.new(:atom(1)),
     Syntax.new(:atom(2)),
     Syntax.new(:atom(2), origin: 9),
+    Syntax.new(:atom(2), origin: 0),
+    Syntax.new(:identifier(id("x", [])), origin: 9),
+    Syntax.new(:identifier(id("x", [])), origin: 0),
+    Syntax.new(:group([]), origin: 9),
+    Syntax.new(:group([]), origin: 0),
     group_of([]),
     group_of([leaf("x", [])]),
+    group_of([leaf("x", [])]).add(mark(1)),
+    group_of([leaf("x", []), leaf("y", [])]),
+    group_of([leaf("y", []), leaf("x", [])]),
   ]
 
   for i, a in parts {
     for j, b in parts {
+      expect (a == b) == (i == j)
+      expect (group_of([a, parts[0]]) == group_of([b, parts[0]])) == (i == j)
       expect (group_of([parts[0], a]) == group_of([parts[0], b])) == (i == j)
     }
   }

@@ -1,4 +1,4 @@
-import ./helpers { Few, id, set }
+import ./helpers { Few, id, mark, set }
 
 test "a binder isn't a candidate just because the reference has its newest mark" {
   var binders = Binders.new()
@@ -19,4 +19,23 @@ test "the buckets find what a scan does, once each" (bound: List<List<Few>>, hel
   expect Set.of(found) == sets.filter(marks => set(held).includes(marks))
   expect Set.of(found).size == found.size
   expect Set.of(binders.all_named("x")) == sets and binders.all_named("x").size == sets.size
+}
+
+// Binds x under each set, and returns the most sets that a lookup of one of them has to read.
+// Unlike a time, that's the same on every machine.
+fn most_sets_read(bound: [List<Int>]) -> Int {
+  var binders = Binders.new()
+  for numbers in bound { binders.add(id("x", numbers)) }
+  reads = bound.map(numbers => numbers.sum(number => binders.bucket("x", mark(number)).size))
+  reads.max() else panic("something was bound")
+}
+
+test "a lookup doesn't read the bindings of other macro uses" {
+  // Each use's own mark, from #101 up, is older or newer than the marks that they all share.
+  older = List.filled_by(each(0, 1, 20), i => 1 + i)
+  newer = List.filled_by(each(0, 1, 20), i => 301 + i)
+  bound = List.filled_by(100, i => older + [101 + i] + newer)
+  expected = if newer.is_empty() { 1 } else { 2 }
+  expect most_sets_read(bound) == expected
+  expect most_sets_read(bound.reversed()) == expected
 }

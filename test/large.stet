@@ -7,16 +7,33 @@ fn check(holds: Bool) {
   if not holds { panic("wrong answer") }
 }
 
-fn one_name_bound_by_many_macro_uses(count: Size) {
+// Each use has a mark of its own. The blocks around them all are marked afterward, so theirs are
+// newer.
+fn one_name_bound_by_many_macro_uses(count: Size, block_count: Size) {
   var marks = MarkSource.new(), names = NameTable<Int>.new()
   tmp = Identifier("tmp").add(marks.fresh())
-  binders = List.filled_by(count, _ => tmp.add(marks.fresh()))
+  var binders = List.filled_by(count, _ => tmp.add(marks.fresh()))
+  for _ in 0..block_count {
+    block = marks.fresh()
+    for edit binder in binders { binder = binder.add(block) }
+  }
+
   for value, binder in binders { names.bind(binder, value) }
   for value, binder in binders {
     check(names.resolve(binder.add(marks.fresh()))?.value == value)
   }
 
   check(names.lookup(tmp) is :unbound(unbound) and unbound.near_misses.size == count)
+}
+
+// The same macro uses are copied into each of many blocks, so every mark is widely shared.
+fn one_name_bound_under_each_pair(count: Size) {
+  var marks = MarkSource.new(), names = NameTable<Int>.new()
+  temporaries = List.filled_by(count, _ => Identifier("tmp").add(marks.fresh()))
+  blocks = List.filled_by(count, _ => marks.fresh())
+  binders = blocks.flat_map(block => temporaries.map(tmp => tmp.add(block)))
+  for value, binder in binders { names.bind(binder, value) }
+  for value, binder in binders { check(names.resolve(binder)?.value == value) }
 }
 
 // Each level binds a name, refers to it, and marks the levels inside it.
@@ -73,7 +90,9 @@ fn timed<E>(title: Str, run: fn() fails E) {
 }
 
 fn main() {
-  timed("1,000,000 bindings of one name", () => one_name_bound_by_many_macro_uses(1_000_000))
+  timed("1,000,000 bindings of one name", () => one_name_bound_by_many_macro_uses(1_000_000, 0))
+  timed("the same, in one newer block", () => one_name_bound_by_many_macro_uses(1_000_000, 1))
+  timed("90,000 bindings with no mark of their own", () => one_name_bound_under_each_pair(300))
   timed("10,000 nested scopes", () => nested_scopes(10_000, level => "x{level}"))
   timed("1,000 nested scopes that bind one name", () => nested_scopes(1_000, _ => "x"))
   timed(

@@ -9,7 +9,11 @@ Identifier is Shown {
 }
 
 // Returns an identifier with no marks, as a parser would.
-pub fn Identifier.new(name: Str) -> Identifier { Identifier { name, marks: MarkSet.new() } }
+pub fn Identifier.new(name: Str) -> Identifier {
+  claim result.name == name and result.marks.is_empty()
+
+  Identifier { name, marks: MarkSet.new() }
+}
 
 pub fn Identifier.apply(self, change: Change) -> Identifier {
   claim result.name == @name

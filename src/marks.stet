@@ -68,7 +68,11 @@ pub fn MarkSet.of(marks: [Mark]) -> MarkSet {
 
 pub fn MarkSet.size(self) -> Size { @numbers.size }
 
-pub fn MarkSet.is_empty(self) -> Bool { @numbers.is_empty() }
+pub fn MarkSet.is_empty(self) -> Bool {
+  claim result == (@newest() is none)
+
+  @numbers.is_empty()
+}
 
 pub fn MarkSet.has(self, mark: Mark) -> Bool { @numbers.has(mark.number) }
 

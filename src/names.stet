@@ -106,6 +106,7 @@ pub spec fn NameTable.explains(self, misses: [NearMiss], reference: Identifier) 
 
 pub fn NameTable.new() -> NameTable<Value> {
   claim every binder: Identifier { result.get(binder) is none }
+  claim result.size() == 0
 
   NameTable { values: Map(), binders: Binders.new() }
 }
@@ -124,6 +125,8 @@ pub fn NameTable.get(self, binder: Identifier) -> read Value? {
 // Makes a binding, unless there's already one with the same name and marks.
 pub fn NameTable.bind(edit self, binder: Identifier, take value: Value) fails AlreadyBound {
   claim fails == ((old self).get(binder) is not none)
+  claim if fails AlreadyBound(refusal) { refusal.binder == binder }
+  claim if succeeds { @size() == (old self).size() + 1 }
   claim if succeeds { identical(@get(binder), some(old value)) } else { identical(self, old self) }
   claim every other: Identifier {
     other == binder or identical(@get(other), (old self).get(other))
@@ -136,6 +139,7 @@ pub fn NameTable.bind(edit self, binder: Identifier, take value: Value) fails Al
 // Makes or replaces a binding, and returns the value that it replaced.
 pub fn NameTable.rebind(edit self, binder: Identifier, take value: Value) -> Value? {
   claim identical(@get(binder), some(old value)) and identical(result, (old self).get(binder))
+  claim @size() == (old self).size() + if result is none { 1 } else { 0 }
   claim every other: Identifier {
     other == binder or identical(@get(other), (old self).get(other))
   }

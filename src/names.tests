@@ -41,6 +41,13 @@ test "bind refuses a duplicate, and rebind replaces it" {
   expect names.get(id("x", [1, 2, 3])) is none
 }
 
+test "any text is a name, and names are compared byte for byte" {
+  spellings = ["x", "X", " x", "x ", "", "x\0", `x{#1}`, "\u{e9}", "e\u{301}"]
+  var names = NameTable<Text>.new()
+  for name in spellings { names.bind(Identifier.new(name), name) }
+  for name in spellings { expect names.resolve(id(name, [1]))?.value == name }
+}
+
 test "near misses say what's missing, nearest first" {
   names = table_of([[2, 3, 4], [1, 2]])
   :unbound(x) = names.lookup(id("x", [1, 4])) else panic("x has no candidate")

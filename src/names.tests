@@ -58,6 +58,16 @@ test "near misses say what's missing, nearest first" {
   expect "{y}" == `y{#1} is unbound`
 }
 
+test "a message leaves out no rival and no near miss" {
+  names = table_of([[1], [2], [3]])
+  :ambiguous(ambiguous) = names.lookup(id("x", [1, 2, 3])) else panic("x has three rivals")
+  expect "{ambiguous}" == `x{#1, #2, #3} is ambiguous: it could be x{#1} or x{#2} or x{#3}`
+
+  :unbound(unbound) = names.lookup(id("x", [])) else panic("x has no candidate")
+  expect "{unbound}"
+    == `x{} is unbound: x{#1} also needs {#1}; x{#2} also needs {#2}; x{#3} also needs {#3}`
+}
+
 type Name = x | y
 type Action = bind | rebind
 data Entry { name: Name, marks: Set<Int>, value: Int }

@@ -21,7 +21,7 @@ test "flipping before and after a template marks only what it inserted" {
 test "a part that isn't there is none" {
   group = Syntax<Int>.new(:group([leaf("x", [])]))
   expect group.child(-1) is none and group.child(1) is none and group.identifier() is none
-  expect leaf("x", []).child(0) is none
+  expect leaf("x", []).child(0) is none and group.origin is none
 }
 
 fn group_of(take children: List<Syntax<Int>>) -> Syntax<Int> { Syntax.new(:group(children)) }
@@ -64,6 +64,7 @@ test "a fragment prints with its marks up to date" {
   fragment =
     group_of([leaf("f", [2]), group_of([]), group_of([Syntax.new(:atom(7)), leaf("x", [])])])
   expect "{fragment.add(mark(1))}" == `(f{#1, #2} () (7 x{#1}))`
+  expect "{group_of(List.filled_by(7, i => Syntax.new(:atom(i))))}" == "(0 1 2 3 4 5 6)"
 }
 
 // The plain model: a tree whose every identifier is changed at once.
@@ -75,6 +76,14 @@ fn Tree.mark_at_once(edit self, step: Step) {
     :identifier(numbers) => numbers = after_steps(numbers, [step])
     :atom(_) => {}
     :group(children) => for edit child in children { child.mark_at_once(step) }
+  }
+}
+
+fn Tree.printed(self) -> Text {
+  match @node {
+    :identifier(numbers) => "x\{{numbers.sorted().map(number => "#{number}").join(", ")}}"
+    :atom(atom) => "{atom}"
+    :group(children) => "({children.map(child => child.printed()).join(" ")})"
   }
 }
 
@@ -118,5 +127,6 @@ test "lazy marks agree with marks made at once" (moves: List<Move>) {
     }
 
     expect stack.all(((lazy, tree)) => agree(lazy, tree))
+    if stack.last() is some((lazy, tree)) { expect "{lazy}" == tree.printed() }
   }
 }

@@ -16,6 +16,15 @@ pub type Binders { by_name: Map<Text, Buckets> }
     }
   }
 
+  // No set is filed twice, in one bucket or in two.
+  claim every _, buckets in @by_name {
+    every key, sets in buckets {
+      sets.all_distinct(set => set) and every other_key, others in buckets {
+        key == other_key or every set in sets { not others.has(set) }
+      }
+    }
+  }
+
 spec fn can_be_filed(set: MarkSet, key: Mark?) -> Bool {
   if key is some(mark) { set.has(mark) } else { set.is_empty() }
 }
@@ -92,6 +101,8 @@ pub fn Binders.candidates(self, reference: Identifier) -> List<MarkSet> {
     result.has(set) == (@has(reference.name, set) and reference.marks.includes(set))
   }
 
+  claim result.all_distinct(set => set)
+
   buckets = @by_name.get(reference.name) else return []
   var found = List<MarkSet>()
   if buckets.get(none) is some(unmarked) { found.extend(unmarked) }
@@ -105,6 +116,8 @@ pub fn Binders.candidates(self, reference: Identifier) -> List<MarkSet> {
             or any done in marks[..at] { @is_filed(reference.name, set, done) }))
     }
 
+    invariant found.all_distinct(set => set)
+
     sets = buckets.get(mark) else continue
     found.append(sets.filter(set => reference.marks.includes(set)))
   }
@@ -115,7 +128,19 @@ pub fn Binders.candidates(self, reference: Identifier) -> List<MarkSet> {
 // Returns all the sets that a name is bound under.
 pub fn Binders.all_named(self, name: Text) -> List<MarkSet> {
   claim every set: MarkSet { result.has(set) == @has(name, set) }
+  claim result.all_distinct(set => set)
 
   buckets = @by_name.get(name) else return []
-  buckets.values().flat_map(sets => sets)
+  var found = List<MarkSet>()
+  for _, sets in buckets {
+    invariant every set: MarkSet {
+      found.has(set) == any done: Mark? { not _rest.has(done) and @is_filed(name, set, done) }
+    }
+
+    invariant found.all_distinct(set => set)
+
+    found.extend(sets)
+  }
+
+  found
 }

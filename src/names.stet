@@ -80,12 +80,12 @@ pub spec fn NameTable.is_shadowed(self, binder: Identifier, reference: Identifie
 }
 
 pub spec fn NameTable.lists_rivals(self, rivals: [Identifier], reference: Identifier) -> Bool {
-  every binder: Identifier {
+  rivals.all_distinct(rival => rival.marks) and every binder: Identifier {
     rivals.has(binder) == (@is_candidate(binder, reference) and not @is_shadowed(binder, reference))
   }
 }
 
-// There's a near miss for each binding of the name and for nothing else, with the marks that the
+// There's one near miss for each binding of the name and for nothing else, with the marks that the
 // reference lacks, and the nearest are first.
 pub spec fn NameTable.explains(self, misses: [NearMiss], reference: Identifier) -> Bool {
   is_complete = every binder: Identifier {
@@ -101,6 +101,7 @@ pub spec fn NameTable.explains(self, misses: [NearMiss], reference: Identifier) 
 
   is_complete
     and is_exact
+    and misses.all_distinct(miss => miss.binder.marks)
     and every i in 1..misses.size { misses[i - 1].missing.size() <= misses[i].missing.size() }
 }
 
@@ -231,6 +232,8 @@ fn NameTable.rivals(self, reference: Identifier) -> List<Identifier> {
     invariant every binder: Identifier {
       rivals.has(binder) == (candidates[..at].has(binder) and not @is_shadowed(binder, reference))
     }
+
+    invariant rivals.all_distinct(rival => rival.marks)
 
     is_shadowed = candidates.any(other => other.marks.exceeds(candidate.marks))
     prove is_shadowed == @is_shadowed(candidate, reference)

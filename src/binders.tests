@@ -39,3 +39,13 @@ test "a lookup doesn't read the bindings of other macro uses" {
   expect most_sets_read(bound) == expected
   expect most_sets_read(bound.reversed()) == expected
 }
+
+test "lookups stay short when the same macro uses are copied into three blocks" {
+  var bound = List<List<Int>>()
+  for block in 101..=103 {
+    for use in 1..=100 { bound.push([use, block]) }
+  }
+
+  // That's a use's three bindings, and no more than that under the block's mark.
+  expect most_sets_read(bound) <= 6
+}

@@ -22,7 +22,7 @@ mkdir src
 cat > src/main.stet <<'END'
 must terminate
 
-import local/scopesets { Identifier, MarkSource, NameTable, Syntax }
+import local/scopesets { Change, Identifier, MarkSource, NameTable, Syntax }
 
 fn main() {
   var marks = MarkSource.new(), names = NameTable<Text>.new()
@@ -31,6 +31,9 @@ fn main() {
   fragment = Syntax<Text>.new(:group([Syntax.new(:atom("call")), Syntax.new(:identifier(x))]))
   Console.print("{fragment} {fragment == fragment.flip(marks.fresh())}")
   Console.print("{names.lookup(x) is :found(_)}")
+
+  // Outside the package, these can only be compared while they say `is Equal`.
+  Console.print("{marks.fresh() == marks.fresh()} {Change.add_all(x.marks) == Change.nothing()}")
 }
 END
 stet release

@@ -5,36 +5,48 @@ import ./identifier { Identifier }
 import ./marks { Mark, MarkSet }
 
 // A macro that's used 100,000 times binds its `tmp` 100,000 times, and a lookup mustn't read them
-// all. So each of a name's sets is filed under one of its marks, and the empty set under none. A
-// reference has every mark of its candidates, so it only needs the buckets of its own marks.
-type Buckets = Map<Mark?, List<MarkSet>>
+// all. So a name's sets are filed under their newest marks. Many may share that mark, as they do in
+// a block, so all but the first few are filed under a pair of it and another. A reference has every
+// mark of its candidates, so it only needs the buckets of its own marks.
+type Label = unmarked | newest(Mark) | pair(Mark, Mark)
+type Buckets = Map<Label, List<MarkSet>>
+
+// How many sets go under a newest mark alone. Reading so few is cheaper than looking for pairs.
+const few = 8
 
 pub type Binders { by_name: Map<Text, Buckets> }
-  claim every _, buckets in @by_name {
-    every key, sets in buckets {
-      every set in sets { can_be_filed(set, key) }
-    }
-  }
+  claim every _, buckets in @by_name { can_find_all(buckets) }
 
   // No set is filed twice, in one bucket or in two.
   claim every _, buckets in @by_name {
-    every key, sets in buckets {
-      sets.all_distinct(set => set) and every other_key, others in buckets {
-        key == other_key or every set in sets { not others.has(set) }
+    every label, sets in buckets {
+      sets.all_distinct(set => set) and every other_label, others in buckets {
+        label == other_label or every set in sets { not others.has(set) }
       }
     }
   }
 
-spec fn can_be_filed(set: MarkSet, key: Mark?) -> Bool {
-  if key is some(mark) { set.has(mark) } else { set.is_empty() }
+spec fn can_find_all(buckets: Buckets) -> Bool {
+  every label, sets in buckets {
+    every set in sets { leads_to(buckets, set, label) }
+  }
 }
 
-spec fn Binders.is_filed(self, name: Text, set: MarkSet, key: Mark?) -> Bool {
-  @by_name.get(name) is some(buckets) and buckets.get(key) is some(sets) and sets.has(set)
+// Whether a binder with these marks may be filed under the label, and so whether a reference with
+// them has to look there.
+spec fn leads_to(buckets: Buckets, set: MarkSet, label: Label) -> Bool {
+  match label {
+    :unmarked => true
+    :newest(mark) => set.has(mark)
+    :pair(mark, other) =>
+      set.has(mark) and set.has(other) and bucket(buckets, :newest(mark)).size >= few
+  }
 }
+
+fn bucket(buckets: Buckets, label: Label) -> [MarkSet] { buckets.get(label) else return [] }
 
 pub spec fn Binders.has(self, name: Text, set: MarkSet) -> Bool {
-  any key: Mark? { @is_filed(name, set, key) }
+  @by_name.get(name) is some(buckets) and any label: Label { bucket(buckets, label).has(set) }
 }
 
 pub fn Binders.new() -> Binders {
@@ -50,49 +62,66 @@ pub fn Binders.add(edit self, binder: Identifier) {
     @has(other.name, other.marks) == (other == binder or (old self).has(other.name, other.marks))
   }
 
-  key = @key_for(binder)
   edit buckets = @by_name.get_or_insert(binder.name, Map())
-  buckets.get_or_insert(key, []).push(binder.marks)
+  label = label_for(buckets, binder.marks)
+  buckets.get_or_insert(label, []).push(binder.marks)
 }
 
-// Chooses a new binder's bucket. Its newest mark is usually its own, but may be a block's that many
-// binders share. Then it takes the least crowded mark that tells it from the last one filed there.
-fn Binders.key_for(self, binder: Identifier) -> Mark? {
-  claim can_be_filed(binder.marks, result)
+// Chooses the bucket for a new set.
+fn label_for(buckets: Buckets, set: MarkSet) -> Label {
+  proved require can_find_all(buckets)
+  claim leads_to(buckets, set, result)
 
-  // A binder with a mark that's new to its name gets an empty bucket, however old that mark is.
+  // A set with a mark of its own never joins a crowd, however old that mark is.
   claim every own: Mark {
-    if binder.marks.has(own) and @is_unused(binder.name, own) {
-      @bucket(binder.name, result).is_empty()
+    if set.has(own) and is_unused(buckets, own) { bucket(buckets, result).size < few }
+  }
+
+  newest = set.newest() else return :unmarked
+  neighbors = bucket(buckets, :newest(newest))
+  if neighbors.size < few { return :newest(newest) }
+
+  // A mark that a neighbor has too is likely to be an outer scope's, which most references have.
+  unshared = set.difference(neighbors[few - 1]).list()
+  prove every own: Mark {
+    if set.has(own) and is_unused(buckets, own) {
+      unshared.has(own) and bucket(buckets, :pair(newest, own)).first() is none
     }
   }
 
-  newest = try binder.marks.newest()
-  neighbor = @bucket(binder.name, newest).last() else return newest
-  prove @is_filed(binder.name, neighbor, newest)
-  choices = [newest] + binder.marks.difference(neighbor).list().reversed()
-  prove every own: Mark {
-    if @is_unused(binder.name, own) { @bucket(binder.name, own).is_empty() }
-  } by {
-    if @bucket(binder.name, own).first() is some(set) { prove @is_filed(binder.name, set, own) }
-  }
-
-  prove every own: Mark {
-    if binder.marks.has(own) and @is_unused(binder.name, own) { choices.has(own) }
-  }
-
-  choices.min_by(mark => @bucket(binder.name, mark).size)
+  :pair(newest, unshared.min_by(mark => bucket(buckets, :pair(newest, mark)).size) else newest)
 }
 
-spec fn Binders.is_unused(self, name: Text, mark: Mark) -> Bool {
-  every set: MarkSet { not (@has(name, set) and set.has(mark)) }
+spec fn is_unused(buckets: Buckets, mark: Mark) -> Bool {
+  every _, sets in buckets {
+    every set in sets { not set.has(mark) }
+  }
 }
 
-fn Binders.bucket(self, name: Text, key: Mark?) -> [MarkSet] {
-  from self
+// Returns the labels of the buckets that a reference with these marks has to read.
+fn labels_to_read(buckets: Buckets, held: MarkSet) -> List<Label> {
+  claim every label, _ in buckets { result.has(label) == leads_to(buckets, held, label) }
+  claim result.all_distinct(label => label)
 
-  buckets = @by_name.get(name) else return []
-  buckets.get(key) else return []
+  marks = held.list()
+  var labels: List<Label> = [:unmarked]
+  for at, mark in marks {
+    invariant every label: Label {
+      labels.has(label)
+        == (leads_to(buckets, held, label) and match label {
+          :unmarked => true
+          :newest(first) | :pair(first, _) => marks[..at].has(first) and buckets.has(:newest(first))
+        })
+    }
+
+    invariant labels.all_distinct(label => label)
+
+    sets = buckets.get(:newest(mark)) else continue
+    labels.push(:newest(mark))
+    if sets.size >= few { labels.append(marks.map(other => Label.pair(mark, other))) }
+  }
+
+  labels
 }
 
 // Returns the sets that the reference's name is bound under, and whose marks it has.
@@ -104,21 +133,18 @@ pub fn Binders.candidates(self, reference: Identifier) -> List<MarkSet> {
   claim result.all_distinct(set => set)
 
   buckets = @by_name.get(reference.name) else return []
+  labels = labels_to_read(buckets, reference.marks)
   var found = List<MarkSet>()
-  if buckets.get(none) is some(unmarked) { found.extend(unmarked) }
-
-  marks = reference.marks.list()
-  for at, mark in marks {
+  for at, label in labels {
     invariant every set: MarkSet {
       found.has(set)
         == (reference.marks.includes(set)
-          and (@is_filed(reference.name, set, none)
-            or any done in marks[..at] { @is_filed(reference.name, set, done) }))
+          and any done in labels[..at] { bucket(buckets, done).has(set) })
     }
 
     invariant found.all_distinct(set => set)
 
-    sets = buckets.get(mark) else continue
+    sets = buckets.get(label) else continue
     found.append(sets.filter(set => reference.marks.includes(set)))
   }
 
@@ -134,7 +160,7 @@ pub fn Binders.all_named(self, name: Text) -> List<MarkSet> {
   var found = List<MarkSet>()
   for _, sets in buckets {
     invariant every set: MarkSet {
-      found.has(set) == any done: Mark? { not _rest.has(done) and @is_filed(name, set, done) }
+      found.has(set) == any done: Label { not _rest.has(done) and bucket(buckets, done).has(set) }
     }
 
     invariant found.all_distinct(set => set)

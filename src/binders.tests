@@ -21,12 +21,32 @@ test "the buckets find what a scan does, once each" (bound: List<List<Few>>, hel
   expect Set.of(binders.all_named("x")) == sets and binders.all_named("x").size == sets.size
 }
 
+// The generated cases above seldom crowd a bucket, so this binds every set of seven marks.
+test "crowded buckets find what a scan does, whatever the order of binding" {
+  step = each(1, 37, 127)
+  sets = List.filled_by(128, i => {
+    set([1, 2, 3, 4, 5, 6, 7].filter(number => (((i * step) >> (number - 1)) & 1) == 1))
+  })
+
+  var binders = Binders.new()
+  for marks in sets { binders.add(Identifier { name: "x", marks }) }
+  for held in sets {
+    found = binders.candidates(Identifier { name: "x", marks: held })
+    expected = sets.filter(marks => held.includes(marks))
+    expect Set.of(found) == Set.of(expected) and found.size == expected.size
+  }
+}
+
 // Binds x under each set, and returns the most sets that a lookup of one of them has to read.
 // Unlike a time, that's the same on every machine.
 fn most_sets_read(bound: [List<Int>]) -> Int {
   var binders = Binders.new()
   for numbers in bound { binders.add(id("x", numbers)) }
-  reads = bound.map(numbers => numbers.sum(number => binders.bucket("x", mark(number)).size))
+  buckets = binders.by_name["x"]
+  reads = bound.map(numbers => {
+    labels_to_read(buckets, set(numbers)).sum(label => bucket(buckets, label).size)
+  })
+
   reads.max() else panic("something was bound")
 }
 
@@ -35,7 +55,7 @@ test "a lookup doesn't read the bindings of other macro uses" {
   older = List.filled_by(each(0, 1, 20), i => 1 + i)
   newer = List.filled_by(each(0, 1, 20), i => 301 + i)
   bound = List.filled_by(100, i => older + [101 + i] + newer)
-  expected = if newer.is_empty() { 1 } else { 2 }
+  expected = if newer.is_empty() { 1 } else { 9 }  // The first eight in the block, and its own.
   expect most_sets_read(bound) == expected
   expect most_sets_read(bound.reversed()) == expected
 }
@@ -46,6 +66,13 @@ test "lookups stay short when the same macro uses are copied into three blocks" 
     for use in 1..=100 { bound.push([use, block]) }
   }
 
-  // That's a use's three bindings, and no more than that under the block's mark.
-  expect most_sets_read(bound) <= 6
+  expect most_sets_read(bound) == 9
+}
+
+test "lookups stay short when a block's macro uses are in several older scopes" {
+  var bound = List<List<Int>>()
+  for use in 0..100 { bound.push([1 + use / 25, 11 + use, 201]) }
+
+  // One binding of each scope may be filed under that scope's mark.
+  expect most_sets_read(bound) == 10
 }

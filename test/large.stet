@@ -92,7 +92,7 @@ fn timed<E>(title: Str, run: fn() fails E) {
 fn main() {
   timed("1,000,000 bindings of one name", () => one_name_bound_by_many_macro_uses(1_000_000, 0))
   timed("the same, in one newer block", () => one_name_bound_by_many_macro_uses(1_000_000, 1))
-  timed("90,000 bindings with no mark of their own", () => one_name_bound_under_each_pair(300))
+  timed("1,000 macro uses in each of 1,000 blocks", () => one_name_bound_under_each_pair(1_000))
   timed("10,000 nested scopes", () => nested_scopes(10_000, level => "x{level}"))
   timed("1,000 nested scopes that bind one name", () => nested_scopes(1_000, _ => "x"))
   timed(

@@ -16,6 +16,6 @@
 ## Other rules
 - Names are compared byte for byte, and any text is a name.
 - A binding with no marks is a candidate for every reference of its name.
-- Near misses with the fewest missing marks come first.
+- Near misses with the fewest missing marks come first. No order is promised for ties, or for rivals.
 - Two fragments are equal if they have the same structure, atoms, names, marks and origins.
 - The package sets no limit on a fragment's depth. The demo's expander stops at 500 levels.

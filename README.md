@@ -54,18 +54,33 @@ A lookup copies the winner's value, so keep a large one in a `Frozen`. A `Syntax
 
 ## Costs
 
-Marking a fragment takes the same time whatever its size. `resolve` only reads the bindings whose newest mark the reference has, so a million bindings of one name are made and resolved in about a second. A set is a sorted array, so nesting is what costs: 10,000 scopes inside one another take 0.6 s and 400 MB, which grow with the square of the depth. If they all bind the same name, 1,000 take 0.3 s, which grows with the cube.
+Marking a fragment takes the same time whatever its size. Comparing or printing one visits every part, and a shared part each time that it appears. So a fragment that's been doubled 60 times is cheap to make, and too large for either.
+
+Each binding is filed under its newest mark, and under a second one too if many share that. `resolve` only reads those that are filed under marks which the reference has. So a million bindings of one name are made and resolved in about a second, whether each has its own newest mark, they're all in one newer block, or they're 1,000 uses in each of 1,000 blocks. Bindings that no two marks tell apart are read one by one. Listing rivals grows with the square of the candidates, and 10,000 take 0.1 s.
+
+A set is a sorted array, so nesting is what costs: 10,000 scopes inside one another take 0.6 s and 400 MB, which grow with the square of the depth. If they all bind the same name, 1,000 take 0.3 s, which grows with the cube.
+
+## Panics and loops
+
+`stet add` says that the package has "1 call of `panic`, 1 unproved guard that could panic and 2 loops that may not terminate". It counts those without trying the package's claims.
+
+| What | Where | Can a caller meet it? |
+|-|-|-|
+| The call of `panic` | `NameTable.resolve`, if the winner had no value | No. It's proved that `resolve` never panics. |
+| The guard | The counter in `MarkSource.fresh`, which panics sooner than repeat a mark | Only after 2^63 - 1 marks from one source, which is 292 years at a billion a second. |
+| The two loops | `==` on fragments, and printing one | Every such call runs one, and both are proved to end. A program that says `must terminate` can use them, if its atoms' own `==` and printing end. |
 
 ## What's proved
 
 - A lookup returns a binding exactly when it's a candidate whose marks include those of every other. So a name never finds a binding that has a mark which it lacks.
-- If there are candidates and none wins, the lookup is ambiguous, and its rivals are just the candidates that no other includes.
-- If there's no candidate, every binding of the name is a near miss, with exactly the marks that the reference lacks.
+- If there are candidates and none wins, the lookup is ambiguous, and its rivals are just the candidates that no other includes, once each.
+- If there's no candidate, every binding of the name is a near miss, with exactly the marks that the reference lacks. Each is listed once, and those that lack the fewest come first.
 - Adding, removing or flipping a mark changes that mark and nothing else. Flipping it twice restores an identifier or a fragment.
-- Marking a fragment and then opening it gives the same answer as opening it and marking each part, whatever marks were already waiting (proved.stet).
-- `bind` and `rebind` store their value and leave every other binding alone. `bind` fails only on a duplicate, and then changes nothing.
-- A source never returns the same mark twice.
+- Marking a fragment and then opening it gives the same answer as opening it and marking each part, whatever marks were already waiting (proved.stet). Marking keeps its origin.
+- Two fragments are `==` exactly when they have the same structure, atoms, names, marks and origins, wherever their marks are waiting.
+- `bind` and `rebind` store their value and leave every other binding alone. `bind` fails only on a duplicate, and then changes nothing. A table's `size` grows by one with each new binding.
+- A source never returns the same mark twice, and each is greater than the last. A set's `newest` is its greatest mark, and `list` gives them oldest first.
 
-The proofs are about calls that return, and are checked for tables and fragments of `Int`. They say nothing of whether your expander puts its marks in the right places.
+The proofs are about calls that return, and are checked for tables and fragments of `Int`. They say nothing of whether your expander puts its marks in the right places, and nothing detects marks from two sources being mixed. It's the compiler that refuses a copied source or a forged mark, which test/misuse.sh checks.
 
-These are only tested: printing, `==` on fragments, origins, sizes, the order of near misses, that no rival or near miss is listed twice, and the demo. The tests also compare lookups and lazy marks with plain models, and test/large.stet runs the sizes above.
+These are only tested: what's printed, the costs, and the demo. The tests count the bindings that a lookup reads, and test/large.stet runs the sizes above, checks the answers and prints the times. They also compare lookups, lazy marks and printing with plain models. test/importer.sh adds the package to a new project, checks the notice above, and releases a program that uses it.

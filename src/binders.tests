@@ -76,3 +76,14 @@ test "lookups stay short when a block's macro uses are in several older scopes" 
   // One binding of each scope may be filed under that scope's mark.
   expect most_sets_read(bound) == 10
 }
+
+test "a lookup inside many crowded blocks doesn't list every pair of their marks" {
+  // Each block has nine macro uses, whose marks come just before its own.
+  blocks = List.filled_by(30, i => 10 * (i + 1))
+  var binders = Binders.new()
+  for block in blocks {
+    for use in block - 9..block { binders.add(id("x", [use, block])) }
+  }
+
+  expect labels_to_read(binders.by_name["x"], set(blocks)).size == 30
+}

@@ -98,9 +98,13 @@ spec fn is_unused(buckets: Buckets, mark: Mark) -> Bool {
   }
 }
 
-// Returns the labels of the buckets that a reference with these marks has to read.
+// Returns the labels of the buckets that a reference with these marks has to read. It only lists
+// those that exist, since a deep reference has far more pairs of marks than the table has buckets.
 fn labels_to_read(buckets: Buckets, held: MarkSet) -> List<Label> {
-  claim every label, _ in buckets { result.has(label) == leads_to(buckets, held, label) }
+  claim every label: Label {
+    result.has(label) == (buckets.has(label) and leads_to(buckets, held, label))
+  }
+
   claim result.all_distinct(label => label)
 
   marks = held.list()

@@ -108,13 +108,14 @@ fn labels_to_read(buckets: Buckets, held: MarkSet) -> List<Label> {
   claim result.all_distinct(label => label)
 
   marks = held.list()
-  var labels: List<Label> = [:unmarked]
+  var labels = List<Label>()
+  if buckets.has(:unmarked) { labels.push(:unmarked) }
   for at, mark in marks {
     invariant every label: Label {
       labels.has(label)
-        == (leads_to(buckets, held, label) and match label {
+        == (buckets.has(label) and leads_to(buckets, held, label) and match label {
           :unmarked => true
-          :newest(first) | :pair(first, _) => marks[..at].has(first) and buckets.has(:newest(first))
+          :newest(first) | :pair(first, _) => marks[..at].has(first)
         })
     }
 
@@ -122,10 +123,24 @@ fn labels_to_read(buckets: Buckets, held: MarkSet) -> List<Label> {
 
     sets = buckets.get(:newest(mark)) else continue
     labels.push(:newest(mark))
-    if sets.size >= few { labels.append(marks.map(other => Label.pair(mark, other))) }
+    if sets.size >= few { labels.append(pairs_in_use(buckets, mark, held)) }
   }
 
   labels
+}
+
+fn pairs_in_use(buckets: Buckets, newest: Mark, held: MarkSet) -> List<Label> {
+  claim every label: Label {
+    result.has(label)
+      == (buckets.has(label)
+        and label is :pair(first, other)
+        and first == newest
+        and held.has(other))
+  }
+
+  claim result.all_distinct(label => label)
+
+  held.list().map(other => Label.pair(newest, other)).filter(label => buckets.has(label))
 }
 
 // Returns the sets that the reference's name is bound under, and whose marks it has.
@@ -148,8 +163,7 @@ pub fn Binders.candidates(self, reference: Identifier) -> List<MarkSet> {
 
     invariant found.all_distinct(set => set)
 
-    sets = buckets.get(label) else continue
-    found.append(sets.filter(set => reference.marks.includes(set)))
+    found.append(bucket(buckets, label).filter(set => reference.marks.includes(set)))
   }
 
   found

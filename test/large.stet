@@ -36,6 +36,20 @@ fn one_name_bound_under_each_pair(count: Size) {
   for value, binder in binders { check(names.resolve(binder)?.value == value) }
 }
 
+// The reference is inside every block, and in none of their macro uses.
+fn one_lookup_inside_crowded_blocks(depth: Size) {
+  var marks = MarkSource.new(), names = NameTable<Int>.new(), reference = Identifier("tmp")
+  names.bind(reference, -1)
+  for level in 0..depth {
+    temporaries = List.filled_by(9, _ => Identifier("tmp").add(marks.fresh()))
+    block = marks.fresh()
+    for tmp in temporaries { names.bind(tmp.add(block), level) }
+    reference = reference.add(block)
+  }
+
+  check(names.resolve(reference)?.value == -1)
+}
+
 // Each level binds a name, refers to it, and marks the levels inside it.
 fn nested_scopes(depth: Size, name_at: fn(Int) -> Text) {
   var body = Syntax<Int>.new(:atom(0))
@@ -93,6 +107,7 @@ fn main() {
   timed("1,000,000 bindings of one name", () => one_name_bound_by_many_macro_uses(1_000_000, 0))
   timed("the same, in one newer block", () => one_name_bound_by_many_macro_uses(1_000_000, 1))
   timed("1,000 macro uses in each of 1,000 blocks", () => one_name_bound_under_each_pair(1_000))
+  timed("a lookup inside 10,000 crowded blocks", () => one_lookup_inside_crowded_blocks(10_000))
   timed("10,000 nested scopes", () => nested_scopes(10_000, level => "x{level}"))
   timed("1,000 nested scopes that bind one name", () => nested_scopes(1_000, _ => "x"))
   timed(

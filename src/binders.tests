@@ -37,17 +37,19 @@ test "crowded buckets find what a scan does, whatever the order of binding" {
   }
 }
 
-// Binds x under each set, and returns the most sets that a lookup of one of them has to read.
-// Unlike a time, that's the same on every machine.
-fn most_sets_read(bound: [List<Int>]) -> Int {
+// Binds x under each set, and returns how many sets a lookup of each has to read. Unlike a time,
+// that's the same on every machine.
+fn sets_read(bound: [List<Int>]) -> List<Int> {
   var binders = Binders.new()
   for numbers in bound { binders.add(id("x", numbers)) }
   buckets = binders.by_name["x"]
-  reads = bound.map(numbers => {
+  bound.map(numbers => {
     labels_to_read(buckets, set(numbers)).sum(label => bucket(buckets, label).size)
   })
+}
 
-  reads.max() else panic("something was bound")
+fn most_sets_read(bound: [List<Int>]) -> Int {
+  sets_read(bound).max() else panic("something was bound")
 }
 
 test "a lookup doesn't read the bindings of other macro uses" {
@@ -86,4 +88,16 @@ test "a lookup inside many crowded blocks doesn't list every pair of their marks
   }
 
   expect labels_to_read(binders.by_name["x"], set(blocks)).size == 30
+}
+
+// A block's eighth binding has the marks of all its macro uses, and each other binding has one.
+fn sets_read_after_a_wide_binding(use_count: Size) -> Int? {
+  block = use_count + 1
+  var bound: List<List<Int>> = List.filled_by(use_count, i => [1 + i, block])
+  bound.insert(7, List.filled_by(block, i => 1 + i))
+  sets_read(bound).last()
+}
+
+test "one binding with every use's mark doesn't make the other lookups read them all" {
+  expect sets_read_after_a_wide_binding(200) == sets_read_after_a_wide_binding(100)
 }

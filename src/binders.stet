@@ -14,6 +14,10 @@ type Buckets = Map<Label, List<MarkSet>>
 // How many sets go under a newest mark alone. Reading so few is cheaper than looking for pairs.
 const few = 8
 
+// How many times fuller than its emptiest choice a set's bucket may be. It's large so that little
+// goes under outer scopes' marks, whose buckets most references have to read.
+const max_skew = 64
+
 pub type Binders { by_name: Map<Text, Buckets> }
   claim every _, buckets in @by_name { can_find_all(buckets) }
 
@@ -75,6 +79,13 @@ fn label_for(buckets: Buckets, set: MarkSet) -> Label {
   // A set with a mark of its own never joins a crowd, however old that mark is.
   claim every own: Mark {
     if set.has(own) and is_unused(buckets, own) { bucket(buckets, result).size < few }
+  }
+
+  // And no set joins a bucket that's far fuller than another that it could go in.
+  claim every mark: Mark {
+    if set.has(mark) and set.newest() is some(last) {
+      bucket(buckets, result).size / max_skew <= bucket(buckets, :pair(last, mark)).size
+    }
   }
 
   newest = set.newest() else return :unmarked

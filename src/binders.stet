@@ -92,15 +92,24 @@ fn label_for(buckets: Buckets, set: MarkSet) -> Label {
   neighbors = bucket(buckets, :newest(newest))
   if neighbors.size < few { return :newest(newest) }
 
-  // A mark that a neighbor has too is likely to be an outer scope's, which most references have.
-  unshared = set.difference(neighbors[few - 1]).list()
   prove every own: Mark {
-    if set.has(own) and is_unused(buckets, own) {
-      unshared.has(own) and bucket(buckets, :pair(newest, own)).first() is none
-    }
+    if bucket(buckets, :pair(newest, own)).first() is some(filed) { filed.has(own) }
   }
 
-  :pair(newest, unshared.min_by(mark => bucket(buckets, :pair(newest, mark)).size) else newest)
+  // A mark that a neighbor has too is likely to be an outer scope's, which most references have.
+  unshared = set.list().filter(mark => not neighbors[few - 1].has(mark))
+  preferred = emptiest_pair(buckets, newest, unshared)
+  crowding = bucket(buckets, preferred).size / max_skew
+  if crowding == 0 { return preferred }
+
+  // That was only a guess, since the neighbor may have the marks of inner scopes too.
+  emptiest = emptiest_pair(buckets, newest, set.list())
+  if bucket(buckets, emptiest).size < crowding { emptiest } else { preferred }
+}
+
+// With no others to choose from, the newest mark is paired with itself.
+fn emptiest_pair(buckets: Buckets, newest: Mark, others: [Mark]) -> Label {
+  :pair(newest, others.min_by(mark => bucket(buckets, :pair(newest, mark)).size) else newest)
 }
 
 spec fn is_unused(buckets: Buckets, mark: Mark) -> Bool {

@@ -74,7 +74,11 @@ pub fn MarkSet.is_empty(self) -> Bool {
   @numbers.is_empty()
 }
 
-pub fn MarkSet.has(self, mark: Mark) -> Bool { @numbers.has(mark.number) }
+pub fn MarkSet.has(self, mark: Mark) -> Bool {
+  claim result == @numbers.has(mark.number)
+
+  @numbers.get(@numbers.partition_point(number => number < mark.number)) == mark.number
+}
 
 // Returns the marks, oldest first.
 pub fn MarkSet.list(self) -> List<Mark> {

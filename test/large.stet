@@ -1,7 +1,7 @@
 // Runs the package on inputs far larger than the other tests' and checks its answers. The times are
 // only printed.
 
-import scopesets { Identifier, MarkSource, NameTable, Syntax }
+import scopesets { Identifier, MarkSet, MarkSource, NameTable, Syntax }
 
 fn check(holds: Bool) {
   if not holds { panic("wrong answer") }
@@ -34,6 +34,23 @@ fn one_name_bound_under_each_pair(count: Size) {
   binders = blocks.flat_map(block => temporaries.map(tmp => tmp.add(block)))
   for value, binder in binders { names.bind(binder, value) }
   for value, binder in binders { check(names.resolve(binder)?.value == value) }
+}
+
+// The block's eighth binding, which later ones are compared with, has the marks of all its uses.
+fn one_name_bound_after_a_wide_binding(count: Size) {
+  var marks = MarkSource.new(), names = NameTable<Int>.new()
+  uses = List.filled_by(count, _ => marks.fresh())
+  block = marks.fresh()
+  tmp = Identifier("tmp").add(block)
+  for value, use in uses {
+    if value == 7 {
+      names.bind(Identifier { ..tmp, marks: MarkSet.of(uses) }.add(block), -1)
+    }
+
+    names.bind(tmp.add(use), value)
+  }
+
+  for value, use in uses { check(names.resolve(tmp.add(use))?.value == value) }
 }
 
 // The reference is inside every block, and in none of their macro uses.
@@ -106,6 +123,7 @@ fn timed<E>(title: Str, run: fn() fails E) {
 fn main() {
   timed("1,000,000 bindings of one name", () => one_name_bound_by_many_macro_uses(1_000_000, 0))
   timed("the same, in one newer block", () => one_name_bound_by_many_macro_uses(1_000_000, 1))
+  timed("the same, after a wide binding", () => one_name_bound_after_a_wide_binding(1_000_000))
   timed("1,000 macro uses in each of 1,000 blocks", () => one_name_bound_under_each_pair(1_000))
   timed("a lookup inside 10,000 crowded blocks", () => one_lookup_inside_crowded_blocks(10_000))
   timed("10,000 nested scopes", () => nested_scopes(10_000, level => "x{level}"))

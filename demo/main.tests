@@ -33,3 +33,13 @@ test "a bad program is refused" {
     == "error at offset 15: wrong number of arguments"
   expect expansion_or_error("(macro (f g) (g g) (f f))") fails TooDeep {}
 }
+
+test "a macro can't repeat a parameter" {
+  expect expansion_or_error("(macro (f a b a) a (f 1 2 3))")
+    == `error at offset 14: a{} is already a parameter`
+}
+
+test "a user's parameter and a template's can have the same spelling" {
+  expect expansion_or_error("(macro (define p) (macro (f a p) (list a p) (f 1 2)) (define a))")
+    == "(list 1 2)"
+}

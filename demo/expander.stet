@@ -11,7 +11,11 @@ import scopesets { Identifier, MarkSource, NameTable, Syntax }
 const max_nesting = 500
 
 type Form = Syntax<Int>
-data Macro { parameters: List<Identifier>, template: Form }
+
+type Macro { parameters: List<Identifier>, template: Form }
+  // Every argument has a name that stands for it alone.
+  claim @parameters.all_distinct(parameter => parameter)
+
 type Meaning = variable(Text) | macro(Macro) | let_keyword | macro_keyword
 
 pub data ExpandError { origin: Int?, message: Text }

@@ -84,7 +84,7 @@ fn Expander.define_macro(edit self, form: Form) -> Form {
     parts_of(form) else fail error_at(form, "expected (macro PATTERN TEMPLATE BODY)")
   words = parts_of(pattern)
   name = words.first() else fail error_at(pattern, "a macro needs a name")
-  macro = Macro { parameters: words[1..].map(identifier_of), template }
+  macro = Macro { parameters: parameters_of(words[1..]), template }
   @bind_in(name, :macro(macro), body)
 }
 
@@ -107,6 +107,17 @@ fn fill(template: Form, parameters: [Identifier], arguments: [Form]) -> Form {
     :group(parts) =>
       Syntax.new(:group(parts.map(part => fill(part, parameters, arguments))), template.origin)
   }
+}
+
+fn parameters_of(words: [Form]) -> List<Identifier> {
+  var parameters = List<Identifier>()
+  for word in words {
+    parameter = identifier_of(word)
+    if parameters.has(parameter) { fail error_at(word, "{parameter} is already a parameter") }
+    parameters.push(parameter)
+  }
+
+  parameters
 }
 
 fn parts_of(form: Form) -> List<Form> {

@@ -89,6 +89,11 @@ pub proof fn same_effect_is_equal(a: Change, b: Change) {
   marks.same_marks_are_equal(a.cleared, b.cleared)
 }
 
+// And only those are.
+pub proof fn equal_is_same_effect(a: Change, b: Change, set: MarkSet) {
+  claim if a == b { a.applied_to(set) == b.applied_to(set) }
+}
+
 pub proof fn then_is_associative(a: Change, b: Change, c: Change) {
   claim a.then(b.then(c)) == a.then(b).then(c)
 

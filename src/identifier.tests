@@ -23,3 +23,9 @@ test "a combined change does what its steps do in turn" (start: List<Few>, steps
 test "two flips leave nothing to carry around" {
   expect Change.flip(mark(1)).then(Change.flip(mark(1))) == Change.nothing()
 }
+
+test "changes with different effects aren't equal" {
+  changes = [Change.nothing(), Change.add(mark(1)), Change.remove(mark(1)), Change.flip(mark(1))]
+  (i, j) = (each(0..4), each(0..4))
+  expect (changes[i] == changes[j]) == (i == j)
+}

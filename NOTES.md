@@ -3,9 +3,13 @@
 ## Open questions
 - **What is a near miss?** SPEC.md doesn't say how near. Here it's every binding of the same name that has a mark which the reference lacks, however many it lacks. They're reported only when there's no candidate.
 - **What if a name is bound twice under the same marks?** SPEC.md is silent. `bind` refuses, so that `(lambda (x x) …)` is noticed, and `rebind` replaces the value, for languages that allow redefinition.
+- **Should marks from two sources be told apart?** Every source counts from #1, so a template that's marked from one source can silently capture a name that's marked from another. README.md says to use one. Telling them apart takes a random id, which every importer would have to grant and which makes runs differ, or an id from the caller, who could repeat it. It matters most if modules are to be expanded separately.
+- **How large do programs get?** SPEC.md gives no sizes. README.md's Costs has the slow cases, such as thousands of nested scopes that all bind one name. Curing those takes sets that share their parts, and a deeper index.
+- **Should printing, comparing or the demo give up on huge syntax?** Nothing limits size, since a limit would also refuse fair input. So a fragment that's been doubled 60 times never finishes printing, and the demo doesn't finish `(macro (f g a) (+ a (g g (+ a a))) (f f 1))`, whose output doubles at each level. An expander for untrusted macros needs such a limit.
+- **Should rivals and tied near misses have a set order?** It now depends on the order of binding and on how they're filed, so a message can change between versions. They could be sorted by their marks.
 
 ## What must always hold
-1. A name never resolves to a binding that has a mark which it lacks. So a template's temporary never captures a name that its user wrote.
+1. A name never resolves to a binding that has a mark which it lacks. So a template's temporary never captures a name that its user wrote, if all their marks come from one source.
 2. A binding wins exactly when its marks include those of every other candidate. If there are candidates and none does, the lookup says that it's ambiguous, and never guesses.
 3. A lookup with no candidate explains every binding of that name, with exactly the marks that were missing.
 4. Flipping a mark twice restores the identifier.
@@ -17,5 +21,7 @@
 - Names are compared byte for byte, and any text is a name.
 - A binding with no marks is a candidate for every reference of its name.
 - Near misses with the fewest missing marks come first. No order is promised for ties, or for rivals.
-- Two fragments are equal if they have the same structure, atoms, names, marks and origins.
+- Two fragments are equal if they have the same structure, atoms, names, marks and origins. Atoms are compared by their own `==`, so a fragment that holds a NaN doesn't equal itself.
+- Names and atoms are printed with no quotes or escapes, so different fragments can print alike.
 - The package sets no limit on a fragment's depth. The demo's expander stops at 500 levels.
+- The demo refuses a macro that has two parameters with the same name and marks.

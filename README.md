@@ -54,11 +54,13 @@ A lookup copies the winner's value, so keep a large one in a `Frozen`. A `Syntax
 
 ## Costs
 
-Marking a fragment takes the same time whatever its size. Comparing or printing one visits every part, and a shared part each time that it appears. So a fragment that's been doubled 60 times is cheap to make, and too large for either.
+Marking a fragment takes the same time whatever its size, but grows with the marks that are waiting on it. A removal waits too, so adding and then removing each of 100,000 marks takes 7 s, where two flips leave nothing behind. Opening a group copies the waiting marks for each child that has some of its own.
 
-Each binding is filed under its newest mark, and under a second one too if many share that. `resolve` only reads those that are filed under marks which the reference has. So a million bindings of one name are made and resolved in about a second, whether each has its own newest mark, they're all in one newer block, or they're 1,000 uses in each of 1,000 blocks. Bindings that no two marks tell apart are read one by one. Listing rivals grows with the square of the candidates, and 10,000 take 0.1 s.
+Comparing or printing a fragment visits every part, and a shared part each time that it appears. So a fragment that's been doubled 60 times is cheap to make, and too large for either.
 
-A set is a sorted array, so nesting is what costs: 10,000 scopes inside one another take 0.6 s and 400 MB, which grow with the square of the depth. If they all bind the same name, 1,000 take 0.3 s, which grows with the cube.
+Each binding is filed under its newest mark, and under a second one too if many share that. `resolve` only reads those that are filed under marks which the reference has. So a million bindings of one name are made and resolved in about a second, whether each has its own newest mark, they're all in one newer block, or they're 1,000 uses in each of 1,000 blocks. Bindings that their newest mark and one other don't tell apart are read one by one, so those 1,000 blocks take about 10 s if one newer scope is around them all. Listing rivals grows with the square of the candidates. 10,000 take 0.1 s if each has one mark, and over a second if they have 21 or 22.
+
+A set is a sorted array, so nesting is what costs: 10,000 scopes inside one another take 0.6 s and 400 MB, which grow with the square of the depth. If they all bind the same name, 1,000 take 0.3 s, which grows with the cube. If each has eight or more bindings of it, one lookup 10,000 deep takes over a second.
 
 ## Panics and loops
 
@@ -83,4 +85,6 @@ A set is a sorted array, so nesting is what costs: 10,000 scopes inside one anot
 
 The proofs are about calls that return, and are checked for tables and fragments of `Int`. They say nothing of whether your expander puts its marks in the right places, and nothing detects marks from two sources being mixed. It's the compiler that refuses a copied source or a forged mark, which test/misuse.sh checks.
 
-These are only tested: what's printed, the costs, and the demo. The tests count the bindings that a lookup reads, and test/large.stet runs the sizes above, checks the answers and prints the times. They also compare lookups, lazy marks and printing with plain models. test/importer.sh adds the package to a new project, checks the notice above, and releases a program that uses it.
+Of the costs, it's proved that a lookup lists only buckets that exist, and that the bucket chosen for a binding holds fewer than 64 × (n + 1) others if another second mark's holds n. Of the demo, it's proved that no macro has a parameter twice.
+
+These are only tested: what's printed, the rest of the costs, and the rest of the demo. The tests count the bindings that a lookup reads, and test/large.stet runs the sizes above, checks the answers and prints the times. They also compare lookups, lazy marks, printing and the demo's hygiene with plain models. test/importer.sh adds the package to a new project, checks the notice above, and releases a program that uses it.

@@ -7,7 +7,8 @@
 
 import scopesets { Identifier, MarkSource, NameTable, Syntax }
 
-// Without a limit, a macro that's passed to itself could expand forever.
+// Without a limit, a macro that's passed to itself could nest forever. This doesn't limit the size
+// of the output, which can double at each level.
 const max_nesting = 500
 
 type Form = Syntax<Int>

@@ -43,3 +43,32 @@ test "a user's parameter and a template's can have the same spelling" {
   expect expansion_or_error("(macro (define p) (macro (f a p) (list a p) (f 1 2)) (define a))")
     == "(list 1 2)"
 }
+
+const too_large = "error at offset 0: the expansion is too large"
+
+test "a runaway macro whose output doubles is stopped" {
+  expect expansion_or_error("(macro (f g a) (+ a (g g (+ a a))) (f f 1))") == too_large
+}
+
+// Each macro doubles its argument for the one before, and m0 puts that in a template and drops it.
+fn doubled_template(last: Int) -> Text {
+  var body = "(m{last} 1)"
+  for n in reverse 1..=last { body = "(macro (m{n} a) (m{n - 1} (+ a a)) {body})" }
+  "(macro (drop a) 0 (macro (m0 a) (macro (t) (drop a) (t)) {body}))"
+}
+
+test "a huge template is stopped, even if the output would be tiny" {
+  expect expansion_or_error(doubled_template(2)) == "0"
+  expect expansion_or_error(doubled_template(40)) == too_large
+}
+
+fn doubled_sum(calls: Size) -> Text {
+  "(macro (d a) (+ a a) {"(d ".repeat(calls)}1{")".repeat(calls)})"
+}
+
+test "a huge expansion is stopped, even if it would end" {
+  var sum = "1"
+  for _ in 0..12 { sum = "(+ {sum} {sum})" }
+  expect expansion_or_error(doubled_sum(12)) == sum
+  expect expansion_or_error(doubled_sum(30)) == too_large
+}

@@ -11,6 +11,9 @@ import scopesets { Identifier, MarkSource, NameTable, Syntax }
 // of the output, which can double at each level.
 const max_nesting = 500
 
+// A step is a number, a name or a list that's expanded, or read in a template.
+const max_steps = 1_000_000
+
 type Form = Syntax<Int>
 
 type Macro { parameters: List<Identifier>, template: Form }
@@ -23,7 +26,14 @@ pub data ExpandError { origin: Int?, message: Text }
 
 type Expander { marks: MarkSource, names: NameTable<Meaning>, variable_count: Int = 0 }
 
+spec fn forms_opened() -> Int { Syntax.open.calls.size }
+
 pub fn expand(program: Form) -> Text {
+  claim terminates
+
+  // No walk over syntax escapes the limit. A step opens its form, and perhaps two lists of parts.
+  claim if succeeds or fails { forms_opened() <= 3 * max_steps }
+
   var names = NameTable<Meaning>.new()
   names.bind(Identifier("let"), :let_keyword)
   names.bind(Identifier("macro"), :macro_keyword)

@@ -5,7 +5,6 @@
 - **What if a name is bound twice under the same marks?** SPEC.md is silent. `bind` refuses, so that `(lambda (x x) …)` is noticed, and `rebind` replaces the value, for languages that allow redefinition.
 - **Should marks from two sources be told apart?** Every source counts from #1, so a template that's marked from one source can silently capture a name that's marked from another. README.md says to use one. Telling them apart takes a random id, which every importer would have to grant and which makes runs differ, or an id from the caller, who could repeat it. It matters most if modules are to be expanded separately.
 - **How large do programs get?** SPEC.md gives no sizes. README.md's Costs has the slow cases, such as thousands of nested scopes that all bind one name. Curing those takes sets that share their parts, and a deeper index.
-- **Should printing, comparing or the demo give up on huge syntax?** Nothing limits size, since a limit would also refuse fair input. So a fragment that's been doubled 60 times never finishes printing, and the demo doesn't finish `(macro (f g a) (+ a (g g (+ a a))) (f f 1))`, whose output doubles at each level. An expander for untrusted macros needs such a limit.
 - **Should rivals and tied near misses have a set order?** It now depends on the order of binding and on how they're filed, so a message can change between versions. They could be sorted by their marks.
 
 ## What must always hold
@@ -16,6 +15,7 @@
 5. Marks applied lazily to a fragment give the same answers as marks applied at once.
 6. Making a binding never loses or changes another one.
 7. A source of marks never hands out the same mark twice.
+8. The demo ends on every program, with its expansion or an error.
 
 ## Other rules
 - Names are compared byte for byte, and any text is a name.
@@ -23,5 +23,6 @@
 - Near misses with the fewest missing marks come first. No order is promised for ties, or for rivals.
 - Two fragments are equal if they have the same structure, atoms, names, marks and origins. Atoms are compared by their own `==`, so a fragment that holds a NaN doesn't equal itself.
 - Names and atoms are printed with no quotes or escapes, so different fragments can print alike.
-- The package sets no limit on a fragment's depth. The demo's expander stops at 500 levels.
+- The package sets no limit on a fragment's depth or size. The cost of printing or comparing huge syntax is accepted.
+- The demo counts a step for a whole `let`, definition or macro use, and none for its keyword, its macro's name, or the names that it binds. An argument only counts where it's expanded, or read as part of a later template.
 - The demo refuses a macro that has two parameters with the same name and marks.

@@ -40,7 +40,7 @@ tmp{#3} is unbound: tmp{#1} also needs {#1}; tmp{#2} also needs {#2}
 (tmp{#2} tmp{#1})
 ```
 
-That's examples/basic.stet. demo/ has a whole hygienic expander to start from, which `stet build demo/main.stet -o tmp/demo` builds.
+That's examples/basic.stet. demo/ has a whole hygienic expander to start from, which `stet build demo/main.stet -o tmp/demo` builds. It has two limits, though the package itself has none. Past 500 levels of nesting, it fails with `TooDeep`. Past 1,000,000 steps, it fails with `the expansion is too large`, at the origin of the whole program. A step is a number, a name or a list that it expands, or reads in a template.
 
 | Type | What it's for |
 |-|-|
@@ -85,6 +85,6 @@ A set is a sorted array, so nesting is what costs: 10,000 scopes inside one anot
 
 The proofs are about calls that return, and are checked for tables and fragments of `Int`. They say nothing of whether your expander puts its marks in the right places, and nothing detects marks from two sources being mixed. It's the compiler that refuses a copied source or a forged mark, which test/misuse.sh checks.
 
-Of the costs, it's proved that a lookup lists only buckets that exist, and that the bucket chosen for a binding holds fewer than 64 × (n + 1) others if another second mark's holds n. Of the demo, it's proved that no macro has a parameter twice.
+Of the costs, it's proved that a lookup lists only buckets that exist, and that the bucket chosen for a binding holds fewer than 64 × (n + 1) others if another second mark's holds n. Of the demo, it's proved that no macro has a parameter twice, and that an expansion ends, having opened at most 3,000,000 forms. Just which programs are too large is only tested.
 
-These are only tested: what's printed, the rest of the costs, and the rest of the demo. The tests count the bindings that a lookup reads, and test/large.stet runs the sizes above, checks the answers and prints the times. They also compare lookups, lazy marks, printing and the demo's hygiene with plain models. test/importer.sh adds the package to a new project, checks the notice above, and releases a program that uses it.
+These are only tested: what's printed, the rest of the costs, and the rest of the demo. The tests count the bindings that a lookup reads, and test/large.stet runs the sizes above, checks the answers and prints the times. They also compare lookups, lazy marks, printing and the demo's hygiene and count of steps with plain models. test/importer.sh adds the package to a new project, checks the notice above, and releases a program that uses it.

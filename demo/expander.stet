@@ -7,11 +7,11 @@
 
 import scopesets { Identifier, MarkSource, NameTable, Syntax }
 
-// Without a limit, a macro that's passed to itself could nest forever. This doesn't limit the size
-// of the output, which can double at each level.
+// Without a limit, a macro that's passed to itself could nest forever.
 const max_nesting = 500
 
-// A step is a number, a name or a list that's expanded, or read in a template.
+// Work can double at each level, so it has a limit too. A step is a number, a name or a list that's
+// expanded, or read in a template.
 const max_steps = 1_000_000
 
 type Form = Syntax<Int>
@@ -24,28 +24,44 @@ type Meaning = variable(Text) | macro(Macro) | let_keyword | macro_keyword
 
 pub data ExpandError { origin: Int?, message: Text }
 
-type Expander { marks: MarkSource, names: NameTable<Meaning>, variable_count: Int = 0 }
+// No one form is to blame when the steps run out, so the error is the whole program's.
+type Budget { steps_left: Size, program: Form }
+
+fn Budget.spend_step(edit self) {
+  if @steps_left == 0 { fail error_at(@program, "the expansion is too large") }
+  @steps_left -= 1
+}
+
+type Expander {
+  marks: MarkSource,
+  names: NameTable<Meaning>,
+  budget: Budget,
+  variable_count: Int = 0,
+}
 
 spec fn forms_opened() -> Int { Syntax.open.calls.size }
 
-pub fn expand(program: Form) -> Text {
+pub fn expand(program: Form, step_limit: Size = max_steps) -> Text {
   claim terminates
 
   // No walk over syntax escapes the limit. A step opens its form, and perhaps two lists of parts.
-  claim if succeeds or fails { forms_opened() <= 3 * max_steps }
+  claim if succeeds or fails { forms_opened() <= 3 * step_limit }
 
   var names = NameTable<Meaning>.new()
   names.bind(Identifier("let"), :let_keyword)
   names.bind(Identifier("macro"), :macro_keyword)
   for name in ["if", "list", "+"] { names.bind(Identifier(name), :variable(name)) }
 
-  var expander = Expander { marks: MarkSource.new(), names }
+  budget = Budget { steps_left: step_limit, program }
+  var expander = Expander { marks: MarkSource.new(), names, budget }
   expander.expand(program)
 }
 
 fn Expander.expand(edit self, form: Form) -> Text {
   max_depth max_nesting
+  claim forms_opened() <= 3 * (old @budget.steps_left - @budget.steps_left)
 
+  @budget.spend_step()
   match form.open() {
     :atom(number) => "{number}"
     :identifier(_) => {
@@ -106,17 +122,21 @@ fn Expander.use_macro(edit self, macro: Macro, call: Form) -> Form {
   parts = parts_of(call.flip(inserted))
   arguments = parts[1..]
   if arguments.size != macro.parameters.size { fail error_at(call, "wrong number of arguments") }
-  fill(macro.template, macro.parameters, arguments).flip(inserted)
+  fill(macro.template, macro.parameters, arguments, edit @budget).flip(inserted)
 }
 
-fn fill(template: Form, parameters: [Identifier], arguments: [Form]) -> Form {
+fn fill(template: Form, parameters: [Identifier], arguments: [Form], edit budget: Budget) -> Form {
   max_depth max_nesting
+  claim forms_opened() <= old budget.steps_left - budget.steps_left
 
+  budget.spend_step()
   match template.open() {
     :identifier(name) if parameters.find(name) is some(index) => arguments[index]
     :identifier(_) | :atom(_) => template
-    :group(parts) =>
-      Syntax.new(:group(parts.map(part => fill(part, parameters, arguments))), template.origin)
+    :group(parts) => {
+      filled = parts.map(part => fill(part, parameters, arguments, edit budget))
+      Syntax.new(:group(filled), template.origin)
+    }
   }
 }
 

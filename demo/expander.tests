@@ -23,6 +23,12 @@ fn Term.source(self) -> Text {
   }
 }
 
+// How many names and lists it has.
+fn Term.size(self) -> Int {
+  :list(parts) = self else return 1
+  1 + parts.sum(part => part.size())
+}
+
 fn any_word(edit rng: random.Rng, names: [Text]) -> Term { word(names[rng.below(names.size)]) }
 
 // A macro takes a variable's name, a macro's name and an expression, so every program is valid.
@@ -62,12 +68,19 @@ fn program_of(term: Term) -> Term {
 type Denotation = variable(Text) | macro(Int)
 type Scope = Map<Symbol, Denotation>
 data Definition { parameters: List<Term>, template: Term, scope: Scope }
-type Model { definitions: List<Definition> = [], use_count: Int = 0, variable_count: Int = 0 }
+
+type Model {
+  definitions: List<Definition> = [],
+  use_count: Int = 0,
+  variable_count: Int = 0,
+  step_count: Int = 0,
+}
 
 // A macro that's passed to itself may never finish, and its argument may grow each time.
 type Runaway {}
 
 fn Model.expand(edit self, term: Term, take scope: Scope) -> Text fails Runaway {
+  @step_count += 1
   :list(parts) = term else {
     :variable(name) = scope[term.as_symbol()] else panic("only variables are used as values")
     return name
@@ -88,6 +101,7 @@ fn Model.expand(edit self, term: Term, take scope: Scope) -> Text fails Runaway 
     @use_count += 1
     if @use_count > 20 or term.source().size > 5_000 { fail Runaway {} }
     definition = @definitions[index]
+    @step_count += definition.template.size()
     for symbol, meaning in definition.scope { scope[symbol.renamed(@use_count)] = meaning }
     @expand(definition.instance(definition.template, parts[1..], @use_count), scope)
   } else {
@@ -105,13 +119,29 @@ fn Definition.instance(self, part: Term, arguments: [Term], use: Int) -> Term {
   }
 }
 
+fn builtins() -> Scope {
+  Scope.of_pairs([(Symbol { name: "list" }, Denotation.variable("list"))])
+}
+
 test "no name is captured, however macros and their users nest" (seed: u64) {
   var rng = random.new(seed)
   program = program_of(any_term(edit rng, 6, ["x", "y"]))
   var model = Model {}
-  builtins = Scope.of_pairs([(Symbol { name: "list" }, Denotation.variable("list"))])
-  expected = model.expand(program, builtins) catch Runaway(_) { return }
+  expected = model.expand(program, builtins()) catch Runaway(_) { return }
   expect expand(reader.parse(program.source())) == expected
+}
+
+test "a program is refused exactly when it needs more steps than the limit" (seed: u64) {
+  var rng = random.new(seed)
+  program = program_of(any_term(edit rng, 6, ["x", "y"]))
+  var model = Model {}
+  expected = model.expand(program, builtins()) catch Runaway(_) { return }
+  form = reader.parse("  {program.source()}")
+  expect expand(form, model.step_count) == expected
+  expect expand(form, model.step_count - 1) fails ExpandError {
+    origin: 2,
+    message: "the expansion is too large",
+  }
 }
 
 test "an endless macro is stopped, even if its argument triples each time" {

@@ -72,3 +72,10 @@ test "a huge expansion is stopped, even if it would end" {
   expect expansion_or_error(doubled_sum(12)) == sum
   expect expansion_or_error(doubled_sum(30)) == too_large
 }
+
+// The call and its head are two steps, and each number is another.
+test "a program may take 1,000,000 steps, and no more" {
+  largest = "(list{" 1".repeat(999_998)})"
+  expect expansion_or_error(largest) == largest
+  expect expansion_or_error("(list{" 1".repeat(999_999)})") == too_large
+}

@@ -68,6 +68,29 @@ test "a message leaves out no rival and no near miss" {
     == `x{} is unbound: x{#1} also needs {#1}; x{#2} also needs {#2}; x{#3} also needs {#3}`
 }
 
+// What's printed for a reference to x that has no winner.
+fn message(names: NameTable<Int>, numbers: [Int]) -> Text {
+  match names.lookup(id("x", numbers)) {
+    :found(_) => panic("x has no winner")
+    :ambiguous(ambiguous) => "{ambiguous}"
+    :unbound(unbound) => "{unbound}"
+  }
+}
+
+test "rivals are in order of their marks, however they were bound" {
+  order = each([1, 2, 3], [1, 3, 2], [2, 1, 3], [2, 3, 1], [3, 1, 2], [3, 2, 1])
+  expect message(table_of(order.map(number => [number, 4])), [1, 2, 3, 4])
+    == `x{#1, #2, #3, #4} is ambiguous: it could be x{#1, #4} or x{#2, #4} or x{#3, #4}`
+}
+
+const five_bindings: List<List<Int>> = [[10], [9], [2, 10], [1, 2], [1]]
+const five_misses = `x{#2} is unbound: x{#1} also needs {#1}; x{#1, #2} also needs {#1}; x{#2, #10} also needs {#10}; x{#9} also needs {#9}; x{#10} also needs {#10}`
+
+test "tied near misses are in order of all their marks, oldest first" {
+  expect message(table_of(five_bindings), [2]) == five_misses
+  expect message(table_of(five_bindings.reversed()), [2]) == five_misses
+}
+
 type Name = x | y
 type Action = bind | rebind
 data Entry { name: Name, marks: Set<Int>, value: Int }

@@ -125,6 +125,19 @@ pub fn MarkSet.exceeds(self, other: MarkSet) -> Bool {
   @size() > other.size() and @includes(other)
 }
 
+// Whether this set is listed before `other`. Their marks are read oldest first, and at the first
+// difference, the set that has the older mark or has run out comes first. It isn't `<`, which
+// callers could take for a test of inclusion.
+internal fn MarkSet.precedes(self, other: MarkSet) -> Bool {
+  claim result == any at in 0..other.size() {
+    at <= @size()
+      and @numbers[..at] == other.numbers[..at]
+      and (at == @size() or @numbers[at] < other.numbers[at])
+  }
+
+  @numbers < other.numbers
+}
+
 pub fn MarkSet.union(self, other: MarkSet) -> MarkSet {
   claim every mark: Mark { result.has(mark) == (@has(mark) or other.has(mark)) }
 

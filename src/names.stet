@@ -20,6 +20,7 @@ AlreadyBound is Shown {
 }
 
 // The rivals are the candidates that no other candidate includes. The rest are merely shadowed.
+// They're in order of their marks, which are compared oldest first.
 pub data Ambiguous { reference: Identifier, rivals: List<Identifier> }
 
 Ambiguous is Shown {
@@ -35,7 +36,8 @@ NearMiss is Shown {
   fn text(self) -> Text { "{@binder} also needs {@missing}" }
 }
 
-// Every binding of the name is a near miss. Those with the fewest missing marks come first.
+// Every binding of the name is a near miss. Those with the fewest missing marks come first, and
+// ties are in order of all their binders' marks, as rivals are.
 pub data Unbound { reference: Identifier, near_misses: List<NearMiss> }
 
 Unbound is Shown {
@@ -80,7 +82,7 @@ pub spec fn NameTable.is_shadowed(self, binder: Identifier, reference: Identifie
 }
 
 pub spec fn NameTable.lists_rivals(self, rivals: [Identifier], reference: Identifier) -> Bool {
-  rivals.all_distinct(rival => rival.marks) and every binder: Identifier {
+  rivals.strictly_sorted((a, b) => a.marks.precedes(b.marks)) and every binder: Identifier {
     rivals.has(binder) == (@is_candidate(binder, reference) and not @is_shadowed(binder, reference))
   }
 }
@@ -102,7 +104,15 @@ pub spec fn NameTable.explains(self, misses: [NearMiss], reference: Identifier) 
   is_complete
     and is_exact
     and misses.all_distinct(miss => miss.binder.marks)
-    and every i in 1..misses.size { misses[i - 1].missing.size() <= misses[i].missing.size() }
+    and misses.strictly_sorted((a, b) => a.precedes(b))
+}
+
+spec fn NearMiss.precedes(self, other: NearMiss) -> Bool {
+  if @missing.size() == other.missing.size() {
+    @binder.marks.precedes(other.binder.marks)
+  } else {
+    @missing.size() < other.missing.size()
+  }
 }
 
 pub fn NameTable.new() -> NameTable<Value> {
@@ -241,4 +251,61 @@ fn NameTable.rivals(self, reference: Identifier) -> List<Identifier> {
   }
 
   rivals
+}
+
+// Tables that hold the same bindings give the same whole answer, however they were filled.
+pub proof fn order_of_binding_is_ignored(
+  a: NameTable<Int>,
+  b: NameTable<Int>,
+  reference: Identifier,
+) {
+  require every binder: Identifier { a.get(binder) == b.get(binder) }
+  claim a.lookup(reference) == b.lookup(reference)
+
+  prove every binder: Identifier {
+    a.is_candidate(binder, reference) == b.is_candidate(binder, reference)
+  }
+
+  prove every binder: Identifier { a.wins(binder, reference) == b.wins(binder, reference) }
+  prove every binder: Identifier {
+    a.is_shadowed(binder, reference) == b.is_shadowed(binder, reference)
+  }
+
+  match (a.lookup(reference), b.lookup(reference)) {
+    (:found(x), :found(y)) => {
+      marks.same_marks_are_equal(x.binder.marks, y.binder.marks)
+      prove x == y
+    }
+    (:ambiguous(x), :ambiguous(y)) => {
+      prove every binder: Identifier { x.rivals.has(binder) == y.rivals.has(binder) }
+      same_members_sorted(x.rivals, y.rivals, (p, q) => p.marks.precedes(q.marks))
+      prove x == y
+    }
+    (:unbound(x), :unbound(y)) => {
+      prove b.explains(x.near_misses, reference)
+      explanations_agree(b, reference, x.near_misses, y.near_misses)
+      explanations_agree(b, reference, y.near_misses, x.near_misses)
+      same_members_sorted(x.near_misses, y.near_misses, (p, q) => p.precedes(q))
+      prove x == y
+    }
+    else => { prove false }
+  }
+}
+
+// A near miss in one explanation of a reference is in any other.
+proof fn explanations_agree(
+  names: NameTable<Int>,
+  reference: Identifier,
+  x: [NearMiss],
+  y: [NearMiss],
+) {
+  require names.explains(x, reference), names.explains(y, reference)
+  claim every miss in x { y.has(miss) }
+
+  prove every miss in x { y.has(miss) } by {
+    prove any other in y { other.binder == miss.binder }
+    if y.first_where(other => other.binder == miss.binder) is some(twin) {
+      marks.same_marks_are_equal(miss.missing, twin.missing)
+    }
+  }
 }

@@ -112,23 +112,24 @@ fn expect_as_in_spec(names: NameTable<Int>, entries: [Entry], name: Name, held: 
       rivals =
         candidates.filter(entry => candidates.count(other => other.marks.has_all(entry.marks)) == 1)
       expect winners.is_empty() and rivals.size >= 2
-      expect ambiguous.rivals.size == rivals.size
-      expect rivals.all(entry => ambiguous.rivals.has(entry.binder()))
-      expect names.resolve(reference) fails Ambiguous { .. }
+      expect ambiguous.rivals
+        == rivals.sorted_by(entry => entry.oldest_first()).map(entry => entry.binder())
+      expect names.resolve(reference) fails ambiguous
     }
     :unbound(unbound) => {
       expect candidates.is_empty() and names.resolve(reference) is none
-      expect unbound.near_misses.size == named.size
-      expect unbound.near_misses.map(miss => miss.missing.size()).is_sorted()
-      for entry in named {
-        missing = set(entry.marks.difference(held).keys())
-        expect unbound.near_misses.has(NearMiss { binder: entry.binder(), missing })
-      }
+      nearest_first =
+        named.sorted_by(entry => (entry.marks.difference(held).size, entry.oldest_first()))
+      expect unbound.near_misses == nearest_first.map(entry => NearMiss {
+        binder: entry.binder(),
+        missing: set(entry.marks.difference(held).keys()),
+      })
     }
   }
 }
 
 fn Entry.binder(self) -> Identifier { id(@name.name, @marks.keys()) }
+fn Entry.oldest_first(self) -> List<Int> { @marks.keys().sorted() }
 
 test "every reference gets the answer that the spec gives" (
   steps: List<(Action, Name, List<Few>)>,

@@ -5,7 +5,6 @@
 - **What if a name is bound twice under the same marks?** SPEC.md is silent. `bind` refuses, so that `(lambda (x x) …)` is noticed, and `rebind` replaces the value, for languages that allow redefinition.
 - **Should marks from two sources be told apart?** Every source counts from #1, so a template that's marked from one source can silently capture a name that's marked from another. README.md says to use one. Telling them apart takes a random id, which every importer would have to grant and which makes runs differ, or an id from the caller, who could repeat it. It matters most if modules are to be expanded separately.
 - **How large do programs get?** SPEC.md gives no sizes. README.md's Costs has the slow cases, such as thousands of nested scopes that all bind one name. Curing those takes sets that share their parts, and a deeper index.
-- **Should rivals and tied near misses have a set order?** It now depends on the order of binding and on how they're filed, so a message can change between versions. They could be sorted by their marks.
 
 ## What must always hold
 1. A name never resolves to a binding that has a mark which it lacks. So a template's temporary never captures a name that its user wrote, if all their marks come from one source.
@@ -16,11 +15,12 @@
 6. Making a binding never loses or changes another one.
 7. A source of marks never hands out the same mark twice.
 8. The demo ends on every program, with its expansion or an error.
+9. A lookup's whole answer, with its order and its message, depends only on the reference and on what's bound, and never on the order of binding.
 
 ## Other rules
 - Names are compared byte for byte, and any text is a name.
 - A binding with no marks is a candidate for every reference of its name.
-- Near misses with the fewest missing marks come first. No order is promised for ties, or for rivals.
+- Rivals are in order of their marks, read oldest first, and a set that runs out comes first. Near misses with the fewest missing marks come first, and ties go in that same order, by all of the binding's marks.
 - Two fragments are equal if they have the same structure, atoms, names, marks and origins. Atoms are compared by their own `==`, so a fragment that holds a NaN doesn't equal itself.
 - Names and atoms are printed with no quotes or escapes, so different fragments can print alike.
 - The package sets no limit on a fragment's depth or size. The cost of printing or comparing huge syntax is accepted.

@@ -50,6 +50,8 @@ That's examples/basic.stet. demo/ has a whole hygienic expander to start from, w
 | `Change` | Any run of additions, removals and flips, joined by `then`, to `apply` to an identifier or a fragment. `Change.remove_all(set)` strips several marks at once. |
 | `NameTable<Value>` | `bind` fails on a duplicate, and `rebind` replaces it. `lookup` returns the winner, the rivals or the near misses. `resolve` skips the near misses: it returns the winner or none, and fails on an ambiguity. Use a table for each namespace or phase. |
 
+Rivals are in order of their marks. Two bindings' marks are read oldest first, and at the first difference, the one that has the older mark or has run out comes first. So `x{#1}` is before `x{#1, #2}`, and `x{#9}` is before `x{#10}`. Near misses that lack the fewest marks come first, and ties go in that same order, by all of the binding's marks.
+
 A lookup copies the winner's value, so keep a large one in a `Frozen`. A `Syntax` is already cheap to copy.
 
 ## Costs
@@ -58,7 +60,7 @@ Marking a fragment takes the same time whatever its size, but grows with the mar
 
 Comparing or printing a fragment visits every part, and a shared part each time that it appears. So a fragment that's been doubled 60 times is cheap to make, and too large for either.
 
-Each binding is filed under its newest mark, and under a second one too if many share that. `resolve` only reads those that are filed under marks which the reference has. So a million bindings of one name are made and resolved in about a second, whether each has its own newest mark, they're all in one newer block, or they're 1,000 uses in each of 1,000 blocks. Bindings that their newest mark and one other don't tell apart are read one by one, so those 1,000 blocks take about 10 s if one newer scope is around them all. Listing rivals grows with the square of the candidates. 10,000 take 0.1 s if each has one mark, and over a second if they have 21 or 22.
+Each binding is filed under its newest mark, and under a second one too if many share that. `resolve` only reads those that are filed under marks which the reference has. So a million bindings of one name are made and resolved in about a second, whether each has its own newest mark, they're all in one newer block, or they're 1,000 uses in each of 1,000 blocks. Bindings that their newest mark and one other don't tell apart are read one by one, so those 1,000 blocks take about 10 s if one newer scope is around them all. Listing rivals grows with the square of the candidates. 10,000 take 0.1 s if each has one mark, and over a second if they have 21 or 22. Rivals and near misses are sorted only when there's no winner. A million near misses, bound in no order, are made and listed in a little over a second.
 
 A set is a sorted array, so nesting is what costs: 10,000 scopes inside one another take 0.6 s and 400 MB, which grow with the square of the depth. If they all bind the same name, 1,000 take 0.3 s, which grows with the cube. If each has eight or more bindings of it, one lookup 10,000 deep takes over a second.
 
@@ -75,8 +77,9 @@ A set is a sorted array, so nesting is what costs: 10,000 scopes inside one anot
 ## What's proved
 
 - A lookup returns a binding exactly when it's a candidate whose marks include those of every other. So a name never finds a binding that has a mark which it lacks.
-- If there are candidates and none wins, the lookup is ambiguous, and its rivals are just the candidates that no other includes, once each.
-- If there's no candidate, every binding of the name is a near miss, with exactly the marks that the reference lacks. Each is listed once, and those that lack the fewest come first.
+- If there are candidates and none wins, the lookup is ambiguous, and its rivals are just the candidates that no other includes, once each and in order of their marks.
+- If there's no candidate, every binding of the name is a near miss, with exactly the marks that the reference lacks. Each is listed once, those that lack the fewest come first, and ties are in order of their marks.
+- Two tables that hold the same bindings give a lookup the same whole answer, whatever the order of binding.
 - Adding, removing or flipping a mark changes that mark and nothing else. Flipping it twice restores an identifier or a fragment.
 - Marking a fragment and then opening it gives the same answer as opening it and marking each part, whatever marks were already waiting (proved.stet). Marking keeps its origin.
 - Two fragments are `==` exactly when they have the same structure, atoms, names, marks and origins, wherever their marks are waiting.

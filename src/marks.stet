@@ -156,6 +156,34 @@ pub fn MarkSet.symmetric_difference(self, other: MarkSet) -> MarkSet {
   @merge(other, :symmetric_difference)
 }
 
+// Returns the sets in the order that a lookup lists them.
+internal fn in_order(take sets: List<MarkSet>) -> List<MarkSet> {
+  proved require sets.all_distinct(set => set)
+  claim every set: MarkSet { result.has(set) == (old sets).has(set) }
+  claim result.strictly_sorted((a, b) => a.precedes(b))
+
+  prove every a in sets {
+    every b in sets {
+      every c in sets {
+        not (a.precedes(b) and b.precedes(a))
+          and (a.precedes(b) or b.precedes(a) or a == b)
+          and (not a.precedes(c) or a.precedes(b) or b.precedes(c))
+      }
+    }
+  } by {
+    precedes_is_an_order(a, b, c)
+  }
+
+  sets.sort_with((a, b) => a.precedes(b))
+  sets
+}
+
+proof fn precedes_is_an_order(a: MarkSet, b: MarkSet, c: MarkSet) {
+  claim not (a.precedes(b) and b.precedes(a))
+  claim a.precedes(b) or b.precedes(a) or a == b
+  claim not a.precedes(c) or a.precedes(b) or b.precedes(c)
+}
+
 // Two sets with the same marks are equal, however they were made.
 pub proof fn same_marks_are_equal(a: MarkSet, b: MarkSet) {
   require every mark: Mark { a.has(mark) == b.has(mark) }

@@ -222,11 +222,12 @@ pub fn NameTable.lookup(self, reference: Identifier) -> Lookup<Value> {
 fn NameTable.near_misses(self, reference: Identifier) -> List<NearMiss> {
   claim @explains(result, reference)
 
-  var misses = @binders.all_named(reference.name).map(set => NearMiss {
+  var misses = marks.in_order(@binders.all_named(reference.name)).map(set => NearMiss {
     binder: Identifier { ..reference, marks: set },
     missing: set.difference(reference.marks),
   })
 
+  // This sort is stable, so ties stay in order of their marks.
   misses.sort_by_int(miss => miss.missing.size())
   misses
 }
@@ -234,23 +235,19 @@ fn NameTable.near_misses(self, reference: Identifier) -> List<NearMiss> {
 fn NameTable.rivals(self, reference: Identifier) -> List<Identifier> {
   claim @lists_rivals(result, reference)
 
-  candidates = @binders.candidates(reference).map(set => Identifier { ..reference, marks: set })
-  prove every binder: Identifier { candidates.has(binder) == @is_candidate(binder, reference) }
-
-  var rivals = List<Identifier>()
-  for at, candidate in candidates {
-    invariant every binder: Identifier {
-      rivals.has(binder) == (candidates[..at].has(binder) and not @is_shadowed(binder, reference))
+  candidates = @binders.candidates(reference)
+  rivals = candidates.filter(set => not candidates.any(other => other.exceeds(set)))
+  prove every set in candidates {
+    candidates.any(other => other.exceeds(set))
+      == @is_shadowed(Identifier { ..reference, marks: set }, reference)
+  } by {
+    prove every other in candidates {
+      @is_candidate(Identifier { ..reference, marks: other }, reference)
     }
-
-    invariant rivals.all_distinct(rival => rival.marks)
-
-    is_shadowed = candidates.any(other => other.marks.exceeds(candidate.marks))
-    prove is_shadowed == @is_shadowed(candidate, reference)
-    if not is_shadowed { rivals.push(candidate) }
   }
 
-  rivals
+  // They're only sorted here, so that finding a winner doesn't pay for it.
+  marks.in_order(rivals).map(set => Identifier { ..reference, marks: set })
 }
 
 // Tables that hold the same bindings give the same whole answer, however they were filled.

@@ -1,6 +1,7 @@
 // Runs the package on inputs far larger than the other tests' and checks its answers. The times are
 // only printed.
 
+import random
 import scopesets { Identifier, MarkSet, MarkSource, NameTable, Syntax }
 
 fn check(holds: Bool) {
@@ -114,6 +115,17 @@ fn many_rivals(count: Size) {
   check(names.lookup(reference) is :ambiguous(ambiguous) and ambiguous.rivals.size == count)
 }
 
+fn many_near_misses_bound_in_no_order(count: Size) {
+  var marks = MarkSource.new(), names = NameTable<Int>.new(), rng = random.new(1)
+  binders = List.filled_by(count, _ => Identifier("x").add(marks.fresh()))
+  var shuffled = copy binders
+  rng.shuffle(edit shuffled)
+  for value, binder in shuffled { names.bind(binder, value) }
+
+  :unbound(unbound) = names.lookup(Identifier("x")) else panic("x has no candidate")
+  check(unbound.near_misses.map(miss => miss.binder) == binders)
+}
+
 fn timed<E>(title: Str, run: fn() fails E) {
   start = Clock.monotonic()
   run()
@@ -134,4 +146,5 @@ fn main() {
   )
   timed("a fragment 1,000,000 deep", () => a_deep_fragment(1_000_000))
   timed("10,000 rivals", () => many_rivals(10_000))
+  timed("1,000,000 near misses, shuffled", () => many_near_misses_bound_in_no_order(1_000_000))
 }

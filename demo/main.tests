@@ -79,3 +79,12 @@ test "a program may take 1,000,000 steps, and no more" {
   expect expansion_or_error(largest) == largest
   expect expansion_or_error("(list{" 1".repeat(999_999)})") == too_large
 }
+
+test "a stray name after 10,000 macro uses gets a short message" {
+  start = "(macro (or a b) (let (tmp a) (if tmp tmp b)) (list{" (or 1 2)".repeat(10_000)}"
+  uses = List.filled_by(10_000, i => "(let (tmp_{i + 1} 1) (if tmp_{i + 1} tmp_{i + 1} 2))")
+  expect expansion_or_error("{start}))") == "(list {uses.join(" ")})"
+
+  message = `tmp{#1} is unbound: tmp{#2, #3} also needs {#2, #3}; tmp{#4, #5} also needs {#4, #5}; tmp{#6, #7} also needs {#6, #7}; tmp{#8, #9} also needs {#8, #9}; tmp{#10, #11} also needs {#10, #11}; and 9995 more`
+  expect expansion_or_error("{start} tmp))") == "error at offset {start.size + 1}: {message}"
+}

@@ -91,6 +91,27 @@ test "tied near misses are in order of all their marks, oldest first" {
   expect message(table_of(five_bindings.reversed()), [2]) == five_misses
 }
 
+test "a sixth near miss is counted in the message, and still returned" {
+  names = table_of(five_bindings + [[1, 3]])
+  expect message(names, [2]) == "{five_misses}; and 1 more"
+
+  :unbound(unbound) = names.lookup(id("x", [2])) else panic("x has no candidate")
+  expect unbound.near_misses.size == 6
+  expect "{unbound.near_misses[5]}" == `x{#1, #3} also needs {#1, #3}`
+}
+
+test "rivals after the fifth are counted in the message, and still returned" {
+  numbers: List<Int> = [1, 2, 3, 4, 5, 6, 7]
+  names = table_of(numbers.reversed().map(number => [number]))
+  expect message(names, numbers)
+    == `x{#1, #2, #3, #4, #5, #6, #7} is ambiguous: it could be x{#1} or x{#2} or x{#3} or x{#4} or x{#5} or 2 more`
+
+  reference = id("x", numbers)
+  ambiguous = Ambiguous { reference, rivals: numbers.map(number => id("x", [number])) }
+  expect names.lookup(reference) == :ambiguous(ambiguous)
+  expect names.resolve(reference) fails ambiguous
+}
+
 type Name = x | y
 type Action = bind | rebind
 data Entry { name: Name, marks: Set<Int>, value: Int }

@@ -112,6 +112,28 @@ test "rivals after the fifth are counted in the message, and still returned" {
   expect names.resolve(reference) fails ambiguous
 }
 
+type Count = Int where 2 <= it <= 1_200
+
+test "any message names the first five bindings at most, and counts the rest" (count: Count) {
+  numbers = List.filled_by(count, i => 1 + i)
+  names = table_of(numbers.map(number => [number]))
+
+  var ambiguous = "{id("x", numbers)} is ambiguous: it could be x\{#1}"
+  var unbound = `x{} is unbound: x{#1} also needs {#1}`
+  for number in 2..=min(count, 5) {
+    ambiguous.add(" or x\{#{number}}")
+    unbound.add("; x\{#{number}} also needs \{#{number}}")
+  }
+
+  if count > 5 {
+    ambiguous.add(" or {count - 5} more")
+    unbound.add("; and {count - 5} more")
+  }
+
+  expect message(names, numbers) == ambiguous
+  expect message(names, []) == unbound
+}
+
 type Name = x | y
 type Action = bind | rebind
 data Entry { name: Name, marks: Set<Int>, value: Int }

@@ -52,6 +52,8 @@ That's examples/basic.stet. demo/ has a whole hygienic expander to start from, w
 
 Rivals are in order of their marks. Two bindings' marks are read oldest first, and at the first difference, the one that has the older mark or has run out comes first. So `x{#1}` is before `x{#1, #2}`, and `x{#9}` is before `x{#10}`. Near misses that lack the fewest marks come first, and ties go in that same order, by all of the binding's marks.
 
+A printed message names the first five at most. If there are more, an unbound one ends `; and N more`, and an ambiguous one ends ` or N more`. The lists `rivals` and `near_misses` hold them all, and each can be printed.
+
 A lookup copies the winner's value, so keep a large one in a `Frozen`. A `Syntax` is already cheap to copy.
 
 ## Costs

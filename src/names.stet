@@ -19,13 +19,22 @@ AlreadyBound is Shown {
   fn text(self) -> Text { "{@binder} is already bound" }
 }
 
+// How many bindings a message names. A macro that's used 10,000 times binds its `tmp` as often.
+const max_named = 5
+
+// Prints the first few items, and then `before_count` and how many are left out, if any are.
+fn first_few<T: Shown>(items: [T], separator: Str, before_count: Str) -> Text {
+  named = items.first_items(max_named).map(item => "{item}").join(separator)
+  if items.size <= max_named { named } else { "{named}{before_count}{items.size - max_named} more" }
+}
+
 // The rivals are the candidates that no other candidate includes. The rest are merely shadowed.
 // They're in order of their marks, which are compared oldest first.
 pub data Ambiguous { reference: Identifier, rivals: List<Identifier> }
 
 Ambiguous is Shown {
   fn text(self) -> Text {
-    "{@reference} is ambiguous: it could be {@rivals.map(rival => "{rival}").join(" or ")}"
+    "{@reference} is ambiguous: it could be {first_few(@rivals, " or ", " or ")}"
   }
 }
 
@@ -43,7 +52,7 @@ pub data Unbound { reference: Identifier, near_misses: List<NearMiss> }
 Unbound is Shown {
   fn text(self) -> Text {
     if @near_misses.is_empty() { return "{@reference} is unbound" }
-    "{@reference} is unbound: {@near_misses.map(miss => "{miss}").join("; ")}"
+    "{@reference} is unbound: {first_few(@near_misses, "; ", "; and ")}"
   }
 }
 

@@ -58,7 +58,7 @@ test "near misses say what's missing, nearest first" {
   expect "{y}" == `y{#1} is unbound`
 }
 
-test "a message leaves out no rival and no near miss" {
+test "a short message leaves out no rival and no near miss" {
   names = table_of([[1], [2], [3]])
   :ambiguous(ambiguous) = names.lookup(id("x", [1, 2, 3])) else panic("x has three rivals")
   expect "{ambiguous}" == `x{#1, #2, #3} is ambiguous: it could be x{#1} or x{#2} or x{#3}`

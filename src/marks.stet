@@ -162,6 +162,7 @@ internal fn in_order(take sets: List<MarkSet>) -> List<MarkSet> {
   claim every set: MarkSet { result.has(set) == (old sets).has(set) }
   claim result.strictly_sorted((a, b) => a.precedes(b))
 
+  // Sorting needs `precedes` to be a strict total order.
   prove every a in sets {
     every b in sets {
       every c in sets {
@@ -170,18 +171,10 @@ internal fn in_order(take sets: List<MarkSet>) -> List<MarkSet> {
           and (not a.precedes(c) or a.precedes(b) or b.precedes(c))
       }
     }
-  } by {
-    precedes_is_an_order(a, b, c)
   }
 
   sets.sort_with((a, b) => a.precedes(b))
   sets
-}
-
-proof fn precedes_is_an_order(a: MarkSet, b: MarkSet, c: MarkSet) {
-  claim not (a.precedes(b) and b.precedes(a))
-  claim a.precedes(b) or b.precedes(a) or a == b
-  claim not a.precedes(c) or a.precedes(b) or b.precedes(c)
 }
 
 // Two sets with the same marks are equal, however they were made.

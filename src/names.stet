@@ -195,6 +195,15 @@ pub fn NameTable.resolve(self, reference: Identifier) -> Binding<Value>? fails A
       marks.superset_is_larger(set, largest)
     }
 
+    // Only the largest could have won.
+    prove every other: Identifier {
+      if @wins(other, reference) { other == binder }
+    }
+
+    prove every set in candidates {
+      @is_candidate(Identifier { ..reference, marks: set }, reference)
+    }
+
     fail Ambiguous { reference, rivals: @rivals(reference) }
   }
 
@@ -273,28 +282,19 @@ pub proof fn order_of_binding_is_ignored(
   }
 
   prove every binder: Identifier { a.wins(binder, reference) == b.wins(binder, reference) }
-  prove every binder: Identifier {
-    a.is_shadowed(binder, reference) == b.is_shadowed(binder, reference)
-  }
 
+  // There's only one way to list the same rivals or near misses in strict order.
   match (a.lookup(reference), b.lookup(reference)) {
-    (:found(x), :found(y)) => {
-      marks.same_marks_are_equal(x.binder.marks, y.binder.marks)
-      prove x == y
-    }
+    (:found(x), :found(y)) => marks.same_marks_are_equal(x.binder.marks, y.binder.marks)
     (:ambiguous(x), :ambiguous(y)) => {
       prove every binder: Identifier { x.rivals.has(binder) == y.rivals.has(binder) }
       same_members_sorted(x.rivals, y.rivals, (p, q) => p.marks.precedes(q.marks))
-      prove x == y
     }
     (:unbound(x), :unbound(y)) => {
-      prove b.explains(x.near_misses, reference)
       explanations_agree(b, reference, x.near_misses, y.near_misses)
-      explanations_agree(b, reference, y.near_misses, x.near_misses)
       same_members_sorted(x.near_misses, y.near_misses, (p, q) => p.precedes(q))
-      prove x == y
     }
-    else => { prove false }
+    else => {}
   }
 }
 
@@ -309,7 +309,6 @@ proof fn explanations_agree(
   claim every miss in x { y.has(miss) }
 
   prove every miss in x { y.has(miss) } by {
-    prove any other in y { other.binder == miss.binder }
     if y.first_where(other => other.binder == miss.binder) is some(twin) {
       marks.same_marks_are_equal(miss.missing, twin.missing)
     }

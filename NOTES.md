@@ -1,10 +1,7 @@
 # Notes
 
 ## Open questions
-- **What is a near miss?** SPEC.md doesn't say how near. Here it's every binding of the same name that has a mark which the reference lacks, however many it lacks. They're reported only when there's no candidate.
-- **What if a name is bound twice under the same marks?** SPEC.md is silent. `bind` refuses, so that `(lambda (x x) …)` is noticed, and `rebind` replaces the value, for languages that allow redefinition.
-- **Should marks from two sources be told apart?** Every source counts from #1, so a template that's marked from one source can silently capture a name that's marked from another. README.md says to use one. Telling them apart takes a random id, which every importer would have to grant and which makes runs differ, or an id from the caller, who could repeat it. It matters most if modules are to be expanded separately.
-- **How large do programs get?** SPEC.md gives no sizes. README.md's Costs has the slow cases, such as thousands of nested scopes that all bind one name. Curing those takes sets that share their parts, and a deeper index.
+- **Should the demo count more than it does?** A step counts as one however many scopes are around it, parameters it has or letters it prints. So every program ends, but one that's made to be costly can take long, or run out of memory first. README.md's Costs has examples. It only matters for untrusted programs, and counting more would refuse some that are allowed today.
 
 ## What must always hold
 1. A name never resolves to a binding that has a mark which it lacks. So a template's temporary never captures a name that its user wrote, if all their marks come from one source.
@@ -18,11 +15,14 @@
 9. A lookup's whole answer, with its order and its message, depends only on the reference and on what's bound, and never on the order of binding.
 
 ## Other rules
+- A near miss is any binding of the name that has a mark which the reference lacks. Near misses are reported only when there's no candidate.
+- `bind` refuses a duplicate, and `rebind` replaces it.
+- Marks carry no id of their source. All the syntax and tables that can meet use one source.
 - Names are compared byte for byte, and any text is a name.
 - A binding with no marks is a candidate for every reference of its name.
 - Rivals are in order of their marks, read oldest first, and a set that runs out comes first. Near misses with the fewest missing marks come first, and ties go in that same order, by all of the binding's marks.
 - Two fragments are equal if they have the same structure, atoms, names, marks and origins. Atoms are compared by their own `==`, so a fragment that holds a NaN doesn't equal itself.
 - Names and atoms are printed with no quotes or escapes, so different fragments can print alike.
-- The package sets no limit on a fragment's depth or size. The cost of printing or comparing huge syntax is accepted.
+- The package limits nothing. The sizes and slow cases in README.md's Costs are accepted, and so is the cost of printing or comparing huge syntax. Keep that section true.
 - The demo counts a step for a whole `let`, definition or macro use, and none for its keyword, its macro's name, or the names that it binds. An argument only counts where it's expanded, or read as part of a later template.
 - The demo refuses a macro that has two parameters with the same name and marks.

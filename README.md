@@ -66,6 +66,8 @@ Each binding is filed under its newest mark, and under a second one too if many 
 
 A set is a sorted array, so nesting is what costs: 10,000 scopes inside one another take 0.6 s and 400 MB, which grow with the square of the depth. If they all bind the same name, 1,000 take 0.3 s, which grows with the cube. If each has eight or more bindings of it, one lookup 10,000 deep takes over a second.
 
+The demo stops an everyday runaway in about 0.1 s, or in 0.4 s and 340 MB if it's a template that doubles, 40 times over. Its limit counts steps, and a step costs more with more scopes, more parameters or longer names. Inside 400 scopes, a doubling template reaches the limit in about a second and 2.3 GB, and a runaway that uses a name which they all bind takes 23 s. One that keeps defining a macro with 300 parameters takes 7 s and 1.6 GB.
+
 ## Panics and loops
 
 `stet add` says that the package has "1 call of `panic`, 1 unproved guard that could panic and 2 loops that may not terminate". It counts those without trying the package's claims.
@@ -92,4 +94,4 @@ The proofs are about calls that return, and are checked for tables and fragments
 
 Of the costs, it's proved that a lookup lists only buckets that exist, and that the bucket chosen for a binding holds fewer than 64 × (n + 1) others if another second mark's holds n. Of the demo, it's proved that no macro has a parameter twice, and that an expansion ends, having opened at most 3,000,000 forms. Just which programs are too large is only tested.
 
-These are only tested: what's printed, the rest of the costs, and the rest of the demo. The tests count the bindings that a lookup reads, and test/large.stet runs the sizes above, checks the answers and prints the times. They also compare lookups, lazy marks, printing and the demo's hygiene and count of steps with plain models. test/importer.sh adds the package to a new project, checks the notice above, and releases a program that uses it.
+These are only tested: what's printed, the rest of the costs, and the rest of the demo. The tests count the bindings that a lookup reads, and test/large.stet runs the package at the sizes above, checks the answers and prints the times. They also compare lookups, lazy marks, printing and the demo's hygiene and count of steps with plain models. test/importer.sh adds the package to a new project, checks the notice above, and releases a program that uses it.

@@ -5,18 +5,39 @@ import ./identifier { Identifier }
 import ./marks { Mark, MarkSet }
 
 // Holds a value for each *binder*, which is the name and the marks that it was bound under.
-pub type NameTable<Value: Owned + Copy> { values: Map<Identifier, Value>, binders: Binders }
+// An alias is a binder that has no value of its own, and gives that of its *original*.
+pub type NameTable<Value: Owned + Copy> {
+  values: Map<Identifier, Value>,
+  aliases: Map<Identifier, Identifier>,
+  binders: Binders,
+}
   claim every binder: Identifier {
-    @values.has(binder) == @binders.has(binder.name, binder.marks)
+    (@values.has(binder) or @aliases.has(binder)) == @binders.has(binder.name, binder.marks)
   }
 
-// Two references mean the same thing if they resolve to equal binders.
-pub data Binding<Value: Owned + Copy> { binder: Identifier, value: Value }
+  // No alias dangles, and there are no chains or cycles to follow.
+  claim every binder, original in @aliases { @values.has(original) and not @values.has(binder) }
+
+// If the binder is an alias, `alias_of` is its original, and the value is that one's.
+pub data Binding<Value: Owned + Copy> {
+  binder: Identifier,
+  value: Value,
+  alias_of: Identifier? = none,
+}
+
+// A binding that isn't an alias is its own original.
+pub fn Binding.original(self) -> Identifier { @alias_of else @binder }
 
 pub data AlreadyBound { binder: Identifier }
 
 AlreadyBound is Shown {
   fn text(self) -> Text { "{@binder} is already bound" }
+}
+
+pub data NotBound { binder: Identifier }
+
+NotBound is Shown {
+  fn text(self) -> Text { "{@binder} is not bound" }
 }
 
 // How many bindings a message names. A macro that's used 10,000 times binds its `tmp` as often.
@@ -75,6 +96,10 @@ pub spec fn NameTable.wins(self, binder: Identifier, reference: Identifier) -> B
   }
 }
 
+pub spec fn NameTable.names_original(self, found: Binding<Value>) -> Bool {
+  @original(found.binder) == found.original() and found.alias_of != found.binder
+}
+
 pub spec fn NameTable.is_unbound(self, reference: Identifier) -> Bool {
   every binder: Identifier { not @is_candidate(binder, reference) }
 }
@@ -128,18 +153,26 @@ pub fn NameTable.new() -> NameTable<Value> {
   claim every binder: Identifier { result.get(binder) is none }
   claim result.size() == 0
 
-  NameTable { values: Map(), binders: Binders.new() }
+  NameTable { values: Map(), aliases: Map(), binders: Binders.new() }
 }
 
-// The number of bindings.
-pub fn NameTable.size(self) -> Size { @values.size }
+// The number of bindings, including aliases.
+pub fn NameTable.size(self) -> Size { @values.size + @aliases.size }
 
 // Returns the value that's bound under exactly this name and these marks. For a reference, which
 // may have more marks than its binder, use `resolve`.
 pub fn NameTable.get(self, binder: Identifier) -> read Value? {
   from self
 
-  @values.get(binder)
+  if @aliases.get(binder) is some(original) { @values.get(original) } else { @values.get(binder) }
+}
+
+// Returns the original of what's bound under exactly this name and these marks.
+pub fn NameTable.original(self, binder: Identifier) -> Identifier? {
+  claim (result is none) == (@get(binder) is none)
+  claim if result is some(original) { identical(@get(binder), @get(original)) }
+
+  if @values.has(binder) { binder } else { @aliases.get(binder) }
 }
 
 // Makes a binding, unless there's already one with the same name and marks.
@@ -148,23 +181,63 @@ pub fn NameTable.bind(edit self, binder: Identifier, take value: Value) fails Al
   claim if fails AlreadyBound(refusal) { refusal.binder == binder }
   claim if succeeds { @size() == (old self).size() + 1 }
   claim if succeeds { identical(@get(binder), some(old value)) } else { identical(self, old self) }
+  claim if succeeds { @original(binder) == binder }
   claim every other: Identifier {
     other == binder or identical(@get(other), (old self).get(other))
   }
 
-  if @values.has(binder) { fail AlreadyBound { binder } }
+  claim every other: Identifier {
+    other == binder or @original(other) == (old self).original(other)
+  }
+
+  if @get(binder) is not none { fail AlreadyBound { binder } }
   _ = @rebind(binder, value)
 }
 
-// Makes or replaces a binding, and returns the value that it replaced.
-pub fn NameTable.rebind(edit self, binder: Identifier, take value: Value) -> Value? {
-  claim identical(@get(binder), some(old value)) and identical(result, (old self).get(binder))
-  claim @size() == (old self).size() + if result is none { 1 } else { 0 }
+// Gives another name to what's bound under exactly `target`. An alias of an alias takes that one's
+// original.
+pub fn NameTable.alias(edit self, binder: Identifier, target: Identifier)
+    fails NotBound | AlreadyBound {
+  claim succeeds == ((old self).get(target) is not none and (old self).get(binder) is none)
+  claim if fails NotBound(refusal) { refusal.binder == target and @get(target) is none }
+  claim if fails AlreadyBound(refusal) { refusal.binder == binder and @get(binder) is not none }
+  claim if succeeds { @size() == (old self).size() + 1 }
+  claim if succeeds {
+    @original(binder) == (old self).original(target)
+  } else {
+    identical(self, old self)
+  }
+
   claim every other: Identifier {
     other == binder or identical(@get(other), (old self).get(other))
   }
 
+  claim every other: Identifier {
+    other == binder or @original(other) == (old self).original(other)
+  }
+
+  original = @original(target) else fail NotBound { binder: target }
+  if @get(binder) is not none { fail AlreadyBound { binder } }
+  @aliases[binder] = original
+  @binders.add(binder)
+}
+
+// Makes or replaces a binding, and returns the value that it replaced. Its aliases give the new
+// value. If it was an alias itself, it becomes an ordinary binding.
+pub fn NameTable.rebind(edit self, binder: Identifier, take value: Value) -> Value? {
+  claim identical(@get(binder), some(old value)) and identical(result, (old self).get(binder))
+  claim @size() == (old self).size() + if result is none { 1 } else { 0 }
+  claim @original(binder) == binder
+  claim every other: Identifier {
+    other == binder or @original(other) == (old self).original(other)
+  }
+
+  claim every other: Identifier {
+    @original(other) == binder or identical(@get(other), (old self).get(other))
+  }
+
   replaced = @values.put(binder, value)
+  if @aliases.swap_remove(binder) is some(original) { return @values.get(original) }
   if replaced is none { @binders.add(binder) }
   replaced
 }
@@ -175,6 +248,7 @@ pub fn NameTable.resolve(self, reference: Identifier) -> Binding<Value>? fails A
     @wins(found.binder, reference) and identical(some(found.value), @get(found.binder))
   }
 
+  claim if succeeds and result is some(found) { @names_original(found) }
   claim if succeeds and result is none { @is_unbound(reference) }
   claim if fails { @is_ambiguous(reference) }
   claim never panics
@@ -208,15 +282,17 @@ pub fn NameTable.resolve(self, reference: Identifier) -> Binding<Value>? fails A
   }
 
   // With a plain index here, an importer's release would reject the guard as unproved.
-  Binding { binder, value: @get(binder) else panic("every binder has a value") }
+  value = @get(binder) else panic("every binder has a value")
+  Binding { alias_of: @aliases.get(binder), binder, value }
 }
 
 // Like `resolve`, but it explains a reference that has no candidate. That reads every binding of
 // the name, so prefer `resolve` where an unbound name is no error.
 pub fn NameTable.lookup(self, reference: Identifier) -> Lookup<Value> {
   claim match result {
-    :found(found) =>
-      @wins(found.binder, reference) and identical(some(found.value), @get(found.binder))
+    :found(found) => @wins(found.binder, reference)
+      and identical(some(found.value), @get(found.binder))
+      and @names_original(found)
     :ambiguous(ambiguous) => @is_ambiguous(reference)
       and ambiguous.reference == reference
       and @lists_rivals(ambiguous.rivals, reference)
@@ -275,6 +351,7 @@ pub proof fn order_of_binding_is_ignored(
   reference: Identifier,
 ) {
   require every binder: Identifier { a.get(binder) == b.get(binder) }
+  require every binder: Identifier { a.original(binder) == b.original(binder) }
   claim a.lookup(reference) == b.lookup(reference)
 
   prove every binder: Identifier {

@@ -198,3 +198,62 @@ test "every reference gets the answer that the spec gives" (
     for name in Name.all { expect_as_in_spec(names, entries, name, held) }
   }
 }
+
+// x{#1} is 10, y{#2} is an alias of it, and z{#3} is an alias of y{#2}.
+fn three_names() -> NameTable<Int> {
+  var names = NameTable<Int>.new()
+  names.bind(id("x", [1]), 10)
+  names.alias(id("y", [2]), id("x", [1]))
+  names.alias(id("z", [3]), id("y", [2]))
+  names
+}
+
+test "an alias gives its original, and that one's current value" {
+  var names = three_names()
+  (x, y, z) = (id("x", [1]), id("y", [2]), id("z", [3]))
+  expect names.size() == 3
+  expect names.resolve(id("z", [3, 4])) == Binding { binder: z, value: 10, alias_of: x }
+
+  expect names.rebind(x, 11) == 10
+  for name in [x, y, z] {
+    expect names.resolve(name)?.original() == x and names.original(name) == x
+    expect names.resolve(name)?.value == 11 and names.get(name) == 11
+  }
+}
+
+test "rebinding an alias makes it ordinary, and changes no other binding" {
+  var names = three_names()
+  (x, y, z) = (id("x", [1]), id("y", [2]), id("z", [3]))
+  _ = names.rebind(x, 11)
+  expect names.rebind(y, 12) == 11
+  expect names.size() == 3
+  expect names.resolve(x) == Binding { binder: x, value: 11 }
+  expect names.resolve(y) == Binding { binder: y, value: 12 }
+  expect names.resolve(z) == Binding { binder: z, value: 11, alias_of: x }
+}
+
+test "an alias needs an exact target, and can't be a duplicate or have one" {
+  var names = three_names()
+  expect names.alias(id("w", [1]), id("x", [1, 2])) fails NotBound { binder: id("x", [1, 2]) }
+  expect "{NotBound { binder: id("x", [1, 2]) }}" == `x{#1, #2} is not bound`
+  expect names.alias(id("w", [1]), id("w", [1])) fails NotBound { binder: id("w", [1]) }
+  expect names.alias(id("x", [1]), id("z", [3])) fails AlreadyBound { binder: id("x", [1]) }
+  expect names.alias(id("y", [2]), id("x", [1])) fails AlreadyBound { binder: id("y", [2]) }
+  expect names.bind(id("y", [2]), 0) fails AlreadyBound { binder: id("y", [2]) }
+  expect names.size() == 3
+}
+
+fn two_aliases() -> NameTable<Int> {
+  var names = table_of([[1]])
+  for number in [2, 3] { names.alias(id("y", [number]), id("x", [1])) }
+  names
+}
+
+test "aliases compete by their own marks, even if they have one original" {
+  names = two_aliases()
+  :ambiguous(ambiguous) = names.lookup(id("y", [2, 3])) else panic("y has two rivals")
+  expect "{ambiguous}" == `y{#2, #3} is ambiguous: it could be y{#2} or y{#3}`
+
+  :unbound(unbound) = names.lookup(id("y", [1])) else panic("y has no candidate")
+  expect "{unbound}" == `y{#1} is unbound: y{#2} also needs {#2}; y{#3} also needs {#3}`
+}

@@ -313,6 +313,32 @@ pub fn NameTable.lookup(self, reference: Identifier) -> Lookup<Value> {
   :unbound(Unbound { reference, near_misses: @near_misses(reference) })
 }
 
+// Whether two references' winners have one original, or both are unbound and have one name.
+pub fn NameTable.means_same(self, first: Identifier, second: Identifier) -> Bool fails Ambiguous {
+  claim fails == (@is_ambiguous(first) or @is_ambiguous(second))
+  claim if fails Ambiguous(ambiguous) {
+    ambiguous.reference == if @is_ambiguous(first) { first } else { second }
+  }
+
+  claim if succeeds and (@is_unbound(first) or @is_unbound(second)) {
+    result == (@is_unbound(first) and @is_unbound(second) and first.name == second.name)
+  }
+
+  claim if succeeds {
+    every a: Identifier {
+      every b: Identifier {
+        if @wins(a, first) and @wins(b, second) { result == (@original(a) == @original(b)) }
+      }
+    }
+  }
+
+  match (@resolve(first), @resolve(second)) {
+    (some(a), some(b)) => a.original() == b.original()
+    (none, none) => first.name == second.name
+    else => false
+  }
+}
+
 fn NameTable.near_misses(self, reference: Identifier) -> List<NearMiss> {
   claim @explains(result, reference)
 

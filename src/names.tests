@@ -135,8 +135,22 @@ test "any message names the first five bindings at most, and counts the rest" (c
 }
 
 type Name = x | y
-type Action = bind | rebind
-data Entry { name: Name, marks: Set<Int>, value: Int }
+type Action = bind | rebind | alias(Few)
+
+// An alias holds the position of its original.
+type Content = value(Int) | alias(Int)
+data Entry { name: Name, marks: Set<Int>, content: Content }
+
+fn Entry.binding(self, entries: [Entry]) -> Binding<Int> {
+  match @content {
+    :value(value) => Binding { binder: @binder(), value }
+    :alias(at) => Binding {
+      ..entries[at].binding(entries),
+      binder: @binder(),
+      alias_of: entries[at].binder(),
+    }
+  }
+}
 
 // Checks a lookup against the spec's words, by searching a plain list.
 fn expect_as_in_spec(names: NameTable<Int>, entries: [Entry], name: Name, held: Set<Int>) {
@@ -147,8 +161,7 @@ fn expect_as_in_spec(names: NameTable<Int>, entries: [Entry], name: Name, held: 
 
   match names.lookup(reference) {
     :found(binding) => {
-      expect winners.map(entry => Binding { binder: entry.binder(), value: entry.value })
-        == [binding]
+      expect winners.map(entry => entry.binding(entries)) == [binding]
       expect names.resolve(reference) == binding
     }
     :ambiguous(ambiguous) => {
@@ -179,14 +192,31 @@ test "every reference gets the answer that the spec gives" (
 ) {
   var names = NameTable<Int>.new(), entries = List<Entry>()
   for value, (action, name, numbers) in steps {
-    entry = Entry { name, marks: Set.of(numbers.map(number => Int(number))), value }
+    var entry = Entry {
+      name,
+      marks: Set.of(numbers.map(number => Int(number))),
+      content: :value(value),
+    }
+
     earlier = entries.find_where(other => other.name == name and other.marks == entry.marks)
     match (action, earlier) {
       (:bind, some(_)) => expect names.bind(entry.binder(), value) fails AlreadyBound { .. }
       (:bind, none) => names.bind(entry.binder(), value)
-      (:rebind, some(at)) =>
-        expect names.rebind(entry.binder(), value) == replace(edit entries[at].value, value)
+      (:rebind, some(at)) => {
+        expect names.rebind(entry.binder(), value) == entries[at].binding(entries).value
+        entries[at] = entry
+      }
       (:rebind, none) => expect names.rebind(entry.binder(), value) is none
+      (:alias(back), _) => {
+        at = entries.size - back
+        target = entries.get(at) else continue
+        entry.content = if target.content is :alias(_) { target.content } else { :alias(at) }
+        if earlier is none {
+          names.alias(entry.binder(), target.binder())
+        } else {
+          expect names.alias(entry.binder(), target.binder()) fails AlreadyBound { .. }
+        }
+      }
     }
 
     if earlier is none { entries.push(entry) }
@@ -256,4 +286,34 @@ test "aliases compete by their own marks, even if they have one original" {
 
   :unbound(unbound) = names.lookup(id("y", [1])) else panic("y has no candidate")
   expect "{unbound}" == `y{#1} is unbound: y{#2} also needs {#2}; y{#3} also needs {#3}`
+}
+
+test "references mean the same while their winners have one original" {
+  var names = three_names()
+  (x, y, z) = (id("x", [1]), id("y", [2]), id("z", [3]))
+  expect names.means_same(id("z", [3, 4]), y)
+
+  // Equal values aren't enough.
+  _ = names.rebind(x, 11)
+  _ = names.rebind(y, each(11, 12))
+  expect names.means_same(x, z)
+  expect not names.means_same(y, x) and not names.means_same(y, z)
+}
+
+test "an unbound reference only means the same as an unbound one of its name" {
+  names = two_aliases()
+  expect names.means_same(id("y", [1]), id("y", [4]))
+  expect not names.means_same(id("y", [1]), id("y", [2]))
+  expect not names.means_same(id("y", [2]), id("y", [1]))
+  expect not names.means_same(id("y", [1]), id("q", [1]))
+}
+
+test "comparing an ambiguous reference fails, the first one's first" {
+  names = two_aliases()
+  reference = id("y", [2, 3])
+  ambiguous = Ambiguous { reference, rivals: [id("y", [2]), id("y", [3])] }
+  expect names.means_same(reference, id("x", [1])) fails ambiguous
+  expect names.means_same(id("q", []), reference) fails ambiguous
+  expect names.means_same(reference, reference) fails ambiguous
+  expect names.means_same(reference, id("y", [1, 2, 3])) fails ambiguous
 }

@@ -11,6 +11,7 @@ import ./src/identifier
 import ./src/marks
 import ./src/names
 import ./src/syntax
+import ./src/translation
 
 pub type Mark = marks.Mark
 pub type MarkSet = marks.MarkSet
@@ -29,3 +30,6 @@ pub type Ambiguous = names.Ambiguous
 pub type Lookup<Value: Owned + Copy> = names.Lookup<Value>
 pub type Unbound = names.Unbound
 pub type NearMiss = names.NearMiss
+
+pub type Translation = translation.Translation
+pub type ForeignMark = translation.ForeignMark

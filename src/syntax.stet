@@ -2,7 +2,7 @@
 
 import ./change { Change, combined_is_in_turn, same_effect_is_equal, then_is_associative }
 import ./identifier { Identifier }
-import ./marks { Mark }
+import ./marks { Mark, MarkSet }
 
 // The top layer of a fragment. An atom is anything of yours that takes no marks, such as a number,
 // a run of a template's text, or a tag that says what kind of group it heads.
@@ -173,6 +173,55 @@ type Piece<Atom: Owned + Copy> = fragment(Syntax<Atom>) | space | close
 // may take a third, for a space.
 spec fn Piece.max_steps(self) -> Int {
   if self is :fragment(fragment) { 3 * fragment.part_count() - 1 } else { 1 }
+}
+
+// Returns the fragment with each identifier's marks replaced, from left to right. It keeps its own
+// stack, so that no fragment is too deep for it.
+internal fn Syntax.map_marks<Atom: Owned + Copy, E>(
+  self,
+  new_marks: fn(MarkSet) -> MarkSet fails E,
+) -> Syntax<Atom> fails E {
+  // `siblings` are the finished parts of the innermost open group. The last part to be finished is
+  // the whole fragment.
+  var tasks: List<Task<Atom>> = [:open(self)], siblings = List<Syntax<Atom>>(), finished = self
+  while tasks.pop() is some(task) {
+    decreases tasks.sum(next => next.max_steps())
+
+    spec waiting = tasks.sum(next => next.max_steps())
+    finished = match take task {
+      :close(origin, outer_siblings) =>
+        Syntax.new(:group(replace(edit siblings, outer_siblings)), origin)
+      :open(part) => match part.open() {
+        :identifier(found) => Syntax.new(
+          :identifier(Identifier { ..found, marks: new_marks(found.marks) }),
+          part.origin,
+        )
+        :atom(atom) => Syntax.new(:atom(atom), part.origin)
+        :group(children) => {
+          tasks.push(:close(part.origin, replace(edit siblings, [])))
+          for index, child in reverse children {
+            invariant tasks.sum(next => next.max_steps())
+              <= waiting + 1 + 2 * children[index..].sum(pushed => pushed.part_count())
+
+            tasks.push(:open(child))
+          }
+
+          continue
+        }
+      }
+    }
+
+    siblings.push(finished)
+  }
+
+  finished
+}
+
+// To close a group takes its origin, and the finished parts that come before it in its own parent.
+type Task<Atom: Owned + Copy> = open(Syntax<Atom>) | close(Int?, List<Syntax<Atom>>)
+
+spec fn Task.max_steps(self) -> Int {
+  if self is :open(part) { 2 * part.part_count() } else { 1 }
 }
 
 // These lemmas give proved.stet what it needs to know of the private fields.

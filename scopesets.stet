@@ -9,6 +9,7 @@ must terminate
 import ./src/change
 import ./src/identifier
 import ./src/marks
+import ./src/modules
 import ./src/names
 import ./src/syntax
 import ./src/translation
@@ -31,5 +32,8 @@ pub type Lookup<Value: Owned + Copy> = names.Lookup<Value>
 pub type Unbound = names.Unbound
 pub type NearMiss = names.NearMiss
 
+pub type Module<Value: Owned + Copy> = modules.Module<Value>
+pub type Export = modules.Export
+pub type ExportedTwice = modules.ExportedTwice
 pub type Translation = translation.Translation
 pub type ForeignMark = translation.ForeignMark

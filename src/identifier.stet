@@ -43,6 +43,11 @@ pub fn Identifier.flip(self, mark: Mark) -> Identifier {
   @apply(Change.flip(mark))
 }
 
+// Identifiers are put in order by their names, and then by their marks.
+internal fn Identifier.precedes(self, other: Identifier) -> Bool {
+  if @name == other.name { @marks.precedes(other.marks) } else { @name < other.name }
+}
+
 spec fn Identifier.differs_only_by(self, other: Identifier, mark: Mark) -> Bool {
   @name == other.name
     and every kept: Mark { kept == mark or @marks.has(kept) == other.marks.has(kept) }

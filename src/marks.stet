@@ -32,6 +32,13 @@ pub fn MarkSource.fresh(edit self) -> Mark {
   Mark { number: @issued }
 }
 
+// Returns the marks that it has handed out, oldest first.
+internal fn MarkSource.issued_marks(self) -> List<Mark> {
+  var issued = List<Mark>()
+  for before in 0..@issued { issued.push(Mark { number: before + 1 }) }
+  issued
+}
+
 pub spec fn MarkSource.has_issued(self, mark: Mark) -> Bool { mark.number <= @issued }
 
 // An immutable set of marks, whose copies share their memory. It prints as `{#1, #3}`.

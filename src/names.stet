@@ -339,6 +339,18 @@ pub fn NameTable.means_same(self, first: Identifier, second: Identifier) -> Bool
   }
 }
 
+// What a module keeps of a binding.
+internal type Sealed<Value: Owned + Copy> = value(Value) | alias(Identifier)
+
+// Returns a copy of every binding, in order of their binders.
+internal fn NameTable.sealed_bindings(self) -> List<(Identifier, Sealed<Value>)> {
+  var bindings = List<(Identifier, Sealed<Value>)>()
+  for binder, value in @values { bindings.push((binder, :value(value))) }
+  for binder, original in @aliases { bindings.push((binder, :alias(original))) }
+  bindings.sort_with((a, b) => a.0.precedes(b.0))
+  bindings
+}
+
 fn NameTable.near_misses(self, reference: Identifier) -> List<NearMiss> {
   claim @explains(result, reference)
 

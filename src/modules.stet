@@ -1,0 +1,65 @@
+// Modules, which are expanded once and imported anywhere.
+
+import ./identifier { Identifier }
+import ./marks { Mark, MarkSource }
+import ./names { Ambiguous, NameTable, Sealed, Unbound }
+
+pub data Export { public_name: Text, reference: Identifier }
+
+// A copy of a source's marks and a table's bindings, which nothing can change.
+pub type Module<Value: Owned + Copy> {
+  pub readonly name: Text,
+  marks: List<Mark>,
+
+  // These two are sorted, so that nothing about an import depends on the order of binding.
+  built_ins: List<Identifier>,
+  bindings: List<(Identifier, Sealed<Value>)>,
+
+  // Each export's winner, by its public name.
+  winners: Map<Text, Identifier>,
+}
+
+pub data ExportedTwice { public_name: Text }
+
+ExportedTwice is Shown {
+  fn text(self) -> Text { "{@public_name} is exported twice" }
+}
+
+pub fn Module.seal(
+  name: Str,
+  source: MarkSource,
+  table: NameTable<Value>,
+  exports: [Export],
+) -> Module<Value> fails ExportedTwice | Unbound | Ambiguous {
+  winners = winners_of(exports, table)
+  var built_ins = List<Identifier>(), bindings = List<(Identifier, Sealed<Value>)>()
+  for (binder, sealed) in take table.sealed_bindings() {
+    if binder.marks.is_empty() { built_ins.push(binder) } else { bindings.push((binder, sealed)) }
+  }
+
+  Module { name, marks: source.issued_marks(), built_ins, bindings, winners }
+}
+
+// Returns the public names, in the order that they were given.
+pub fn Module.public_names(self) -> List<Text> { @winners.keys() }
+
+fn winners_of<Value: Owned + Copy>(
+  exports: [Export],
+  table: NameTable<Value>,
+) -> Map<Text, Identifier> {
+  var seen = Set<Text>()
+  for item in exports {
+    if not seen.add(item.public_name) { fail ExportedTwice { public_name: item.public_name } }
+  }
+
+  var winners = Map<Text, Identifier>()
+  for item in exports {
+    match table.lookup(item.reference) {
+      :found(found) => winners[item.public_name] = found.binder
+      :ambiguous(ambiguous) => fail ambiguous
+      :unbound(unbound) => fail unbound
+    }
+  }
+
+  winners
+}

@@ -1,8 +1,12 @@
 // Modules, which are expanded once and imported anywhere.
 
+part importing
+
 import ./identifier { Identifier }
-import ./marks { Mark, MarkSource }
-import ./names { Ambiguous, NameTable, Sealed, Unbound }
+import ./loaded { LoadedModule }
+import ./marks { Mark, MarkSet, MarkSource }
+import ./names { AlreadyBound, Ambiguous, Batch, NameTable, NotBound, Sealed, Unbound }
+import ./translation { ForeignMark, Translation }
 
 pub data Export { public_name: Text, reference: Identifier }
 

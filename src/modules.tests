@@ -1,10 +1,10 @@
-import ./helpers { id, mark }
+import ./helpers { id, mark, set }
 import ./syntax { Syntax }
 
 type Form = Syntax<Int>
 
 // What's being expanded: a module before it's sealed, or a program.
-type Unit { source: MarkSource, table: NameTable<Form> }
+type Unit { source: MarkSource, table: NameTable<Form>, conversions: Int = 0 }
 
 // Its source has handed out this many marks.
 fn Unit.new(mark_count: Int) -> Unit {
@@ -67,4 +67,176 @@ test "an export needs a winner" {
 test "a public name can't be repeated" {
   second = each(id("tmp", [1]), id("or", [1]), id("q", []))
   expect lib_unit().seal_fault([("or", id("or", [1])), ("or", second)]) == "or is exported twice"
+}
+
+// With no choices, it imports every export.
+fn Unit.use(edit self, module: Module<Form>, under: [Int], chosen: [(Str, Str)] = []) {
+  if chosen.is_empty() {
+    module.import_all(
+      edit @source,
+      edit @table,
+      set(under),
+      (value, translation) => converted(value, translation, edit @conversions),
+    )
+  } else {
+    choices = chosen.map(((public_name, local_name)) => Choice { public_name, local_name })
+    module.import_chosen(
+      edit @source,
+      edit @table,
+      set(under),
+      choices,
+      (value, translation) => converted(value, translation, edit @conversions),
+    )
+  }
+}
+
+fn converted(value: Form, translation: Translation, edit count: Int) -> Form {
+  count += 1
+  translation.fragment(value)
+}
+
+// Returns a failed import's message, and checks that it left the table as it was.
+fn Unit.import_fault(
+  edit self,
+  module: Module<Form>,
+  under: [Int],
+  chosen: [(Str, Str)] = [],
+) -> Text {
+  before = copy @table
+  @use(module, under, chosen) catch fault {
+    expect @table == before
+    return "{fault}"
+  }
+
+  panic("it was imported")
+}
+
+fn Unit.mark_count(self) -> Int { @source.issued_marks().size }
+
+fn Unit.binders(self) -> Text {
+  @table.sealed_bindings().map(binding => "{binding.0}").join(" ")
+}
+
+fn lib() -> Module<Form> { lib_unit().seal("lib", [("or", id("or", [1, 2]))]) }
+
+fn importer() -> Unit {
+  var unit = Unit(2)
+  unit.bind("if", [], 101)
+  unit.bind("tmp", [1], 102)
+  unit
+}
+
+test "an import keeps a module's private names apart from the importer's" {
+  var user = importer()
+  user.use(lib(), [1])
+  expect user.mark_count() == 5
+  expect user.binders() == `if{} or{#1} or{#3} tmp{#1} tmp{#3}`
+  expect user.table.get(id("if", [])) == number(101)
+
+  found = try user.table.resolve(id("or", [1]))
+  expect found.original() == id("or", [3])
+  expect "{found.value}" == `(if{#3} tmp{#3, #5} 7)` and found.value == template(5, 3)
+  expect user.table.resolve(id("tmp", [3, 5]))?.value == number(2)
+  expect user.table.resolve(id("tmp", [1]))?.value == number(102)
+  expect user.table.means_same(id("if", [3]), id("if", [1]))
+}
+
+test "a second import loads nothing" {
+  var user = importer()
+  user.use(lib(), [1])
+  user.use(lib(), [2], [("or", "either")])
+  expect user.table.size() == 6 and user.table.means_same(id("either", [2]), id("or", [1]))
+
+  before = copy user.table
+  user.use(lib(), [1])
+  expect user.table == before
+  expect user.mark_count() == 5 and user.conversions == 2
+}
+
+test "a failed import leaves nothing behind" {
+  var user = importer(), stray = lib_unit()
+  _ = stray.table.rebind(id("or", [1]), template(4, 1))
+  match each(1..=3) {
+    1 => expect user.import_fault(lib(), [1], [("or", "either"), ("or", "tmp")])
+      == `tmp{#1} is already bound`
+    2 => expect user.import_fault(lib(), [1], [("tmp", "tmp")]) == "lib does not export tmp"
+    else => expect user.import_fault(stray.seal("lib", [("or", id("or", [1]))]), [1])
+      == "#4 is not a mark of lib"
+  }
+
+  expect user.table.size() == 2
+  user.use(lib(), [1])
+  expect user.table.size() == 5
+}
+
+test "the importer needs each built-in, with no marks" {
+  var user = Unit(1)
+  user.bind("if", [1])
+  expect user.import_fault(lib(), [1]) == `if{} is not bound`
+}
+
+test "a binder's foreign mark fails the import" {
+  var user = importer(), unit = lib_unit()
+  unit.bind("x", [1, 4])
+  expect user.import_fault(unit.seal("lib", []), [1]) == "#4 is not a mark of lib"
+}
+
+test "loading doesn't replace a binding that was marked by another source" {
+  var user = importer()
+  user.bind("tmp", [3])
+  expect user.import_fault(lib(), [1]) == `tmp{#3} is already bound`
+}
+
+data Unconvertible {}
+
+test "a conversion's own failure is passed on" {
+  var user = importer()
+  expect lib().import_all(edit user.source, edit user.table, set([1]), (value, _) => {
+    if value == number(2) { fail Unconvertible {} }
+    value
+  }) fails Unconvertible {}
+
+  expect user.table == importer().table
+}
+
+test "two choices can share a name only if they have one original" {
+  module =
+    lib_unit().seal("lib", [("a", id("or", [1])), ("b", id("or", [1])), ("c", id("tmp", [1]))])
+  var user = importer()
+  expect user.import_fault(module, [1], [("a", "x"), ("c", "x")]) == `x{#1} is already bound`
+  user.use(module, [1], [("a", "x"), ("b", "x"), ("a", "x")])
+  expect user.table.size() == 5
+}
+
+test "choosing nothing only loads the module" {
+  var user = importer()
+  lib().import_chosen(edit user.source, edit user.table, set([1]), [], (value, _) => value)
+  expect user.binders() == `if{} or{#3} tmp{#1} tmp{#3}`
+}
+
+test "the importer's built-in stands in as a target and as an export" {
+  var unit = lib_unit(), user = Unit(1)
+  unit.table.alias(id("when", [1]), id("if", []))
+  module = unit.seal("lib", [("if", id("if", [1])), ("when", id("when", [1]))])
+  user.bind("branch", [1])
+  user.table.alias(id("if", []), id("branch", [1]))
+  user.use(module, [1])
+  user.use(module, [])
+  for binder in [id("if", []), id("if", [1]), id("when", []), id("when", [1]), id("when", [2])] {
+    expect user.table.original(binder) == id("branch", [1])
+  }
+}
+
+test "later changes never reach a module" {
+  var unit = lib_unit(), first = importer(), second = importer()
+  module = unit.seal("lib", [("or", id("or", [1]))])
+  _ = unit.source.fresh()
+  _ = unit.table.rebind(id("tmp", [1]), number(8))
+  unit.bind("late", [1])
+  first.use(module, [1])
+  _ = first.table.rebind(id("tmp", [3]), number(9))
+
+  second.use(module, [1])
+  expect second.mark_count() == 5 and second.table.size() == 5
+  expect second.table.get(id("tmp", [3])) == number(2)
 }

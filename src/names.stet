@@ -1,7 +1,10 @@
 // The name table, and the rule that picks a reference's binding.
 
+part batch
+
 import ./binders { Binders }
 import ./identifier { Identifier }
+import ./loaded { LoadedModule }
 import ./marks { Mark, MarkSet }
 
 // Holds a value for each *binder*, which is the name and the marks that it was bound under.
@@ -10,6 +13,9 @@ pub type NameTable<Value: Owned + Copy> {
   values: Map<Identifier, Value>,
   aliases: Map<Identifier, Identifier>,
   binders: Binders,
+
+  // The modules that it has loaded, by name.
+  internal loaded_modules: Map<Text, LoadedModule> = Map(),
 }
   claim every binder: Identifier {
     (@values.has(binder) or @aliases.has(binder)) == @binders.has(binder.name, binder.marks)

@@ -1,0 +1,92 @@
+// Imports a module into a table. All that can fail is done before the table is touched.
+
+part of modules
+
+// An export, and the name to bind it under.
+pub data Choice { public_name: Text, local_name: Text }
+
+pub data NotExported { module_name: Text, public_name: Text }
+
+NotExported is Shown {
+  fn text(self) -> Text { "{@module_name} does not export {@public_name}" }
+}
+
+// Like `import_chosen`, for every export under its public name.
+pub fn Module.import_all<Value: Owned + Copy, E>(
+  self,
+  edit source: MarkSource,
+  edit table: NameTable<Value>,
+  under: MarkSet,
+  convert: fn(Value, Translation) -> Value fails E,
+) fails NotBound | ForeignMark | NotExported | AlreadyBound | E {
+  choices = @public_names().map(name => Choice { public_name: name, local_name: name })
+  @import_chosen(edit source, edit table, under, choices, convert)
+}
+
+// Loads the module, unless the table already has, and binds the chosen exports as aliases with the
+// marks `under`. `convert` is called on each value that's loaded, and has to translate any marks
+// in it. A failure leaves the table as it was, though it may use up marks.
+pub fn Module.import_chosen<Value: Owned + Copy, E>(
+  self,
+  edit source: MarkSource,
+  edit table: NameTable<Value>,
+  under: MarkSet,
+  choices: [Choice],
+  convert: fn(Value, Translation) -> Value fails E,
+) fails NotBound | ForeignMark | NotExported | AlreadyBound | E {
+  for binder in @built_ins {
+    if table.get(binder) is none { fail NotBound { binder } }
+  }
+
+  shared = @shared_marks(table)
+  translation = @translation(shared, edit source)
+  var batch = @new_bindings(table, shared, translation, convert)
+  for choice in choices {
+    winner = @winners.get(choice.public_name)
+      else fail NotExported { module_name: @name, public_name: choice.public_name }
+    binder = Identifier { name: choice.local_name, marks: under }
+    target = translation.identifier(winner)
+    stays =
+      batch.original(table, binder) is some(original) and batch.original(table, target) == original
+    if not stays { batch.alias(table, binder, target) }
+  }
+
+  table.add_all(batch)
+  table.loaded_modules[@name] = LoadedModule { own_marks: translation }
+}
+
+// Returns those of the module's marks that the table has loaded already, with what they are there.
+fn Module.shared_marks(self, table: NameTable<Value>) -> Map<Mark, Mark> {
+  there = table.loaded_modules.get(@name) else return Map()
+  Map.of(@marks, mark => (mark, there.own_marks.mark(mark)))
+}
+
+// Gives each mark that isn't shared a fresh one, oldest first.
+fn Module.translation(self, shared: Map<Mark, Mark>, edit source: MarkSource) -> Translation {
+  var new_marks = Map<Mark, Mark>()
+  for mark in @marks { new_marks[mark] = shared.get(mark) else source.fresh() }
+  Translation.new(@name, new_marks)
+}
+
+// Returns the bindings that the table hasn't loaded yet.
+fn Module.new_bindings<Value: Owned + Copy, E>(
+  self,
+  table: NameTable<Value>,
+  shared: Map<Mark, Mark>,
+  translation: Translation,
+  convert: fn(Value, Translation) -> Value fails E,
+) -> Batch<Value> {
+  var batch = Batch<Value>.new(), aliases = List<(Identifier, Identifier)>()
+  for (old_binder, sealed) in @bindings {
+    if old_binder.marks.list().all(mark => shared.has(mark)) { continue }
+    binder = translation.identifier(old_binder)
+    match sealed {
+      :value(value) => batch.bind(table, binder, convert(value, translation))
+      :alias(target) => aliases.push((binder, target))
+    }
+  }
+
+  // An alias may be sorted before its target, so these go last.
+  for (binder, target) in aliases { batch.alias(table, binder, translation.identifier(target)) }
+  batch
+}

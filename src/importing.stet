@@ -51,14 +51,20 @@ pub fn Module.import_chosen<Value: Owned + Copy, E>(
     if not stays { batch.alias(table, binder, target) }
   }
 
+  arrivals = @new_members(table, translation)
   table.add_all(batch)
-  table.loaded_modules[@name] = LoadedModule { own_marks: translation }
+  for (name, arrival) in take arrivals { table.loaded_modules[name] = arrival }
 }
 
 // Returns those of the module's marks that the table has loaded already, with what they are there.
 fn Module.shared_marks(self, table: NameTable<Value>) -> Map<Mark, Mark> {
-  there = table.loaded_modules.get(@name) else return Map()
-  Map.of(@marks, mark => (mark, there.own_marks.mark(mark)))
+  var shared = Map<Mark, Mark>()
+  for (name, member) in @members {
+    there = table.loaded_modules.get(name) else continue
+    for own, mark in member.own_marks.marks { shared[mark] = there.own_marks.mark(own) }
+  }
+
+  shared
 }
 
 // Gives each mark that isn't shared a fresh one, oldest first.
@@ -89,4 +95,19 @@ fn Module.new_bindings<Value: Owned + Copy, E>(
   // An alias may be sorted before its target, so these go last.
   for (binder, target) in aliases { batch.alias(table, binder, translation.identifier(target)) }
   batch
+}
+
+// Returns the members that the table hasn't loaded yet, as it will know them.
+fn Module.new_members(
+  self,
+  table: NameTable<Value>,
+  translation: Translation,
+) -> List<(Text, LoadedModule)> {
+  var arrivals = List<(Text, LoadedModule)>()
+  for (name, member) in @members {
+    if table.loaded_modules.has(name) { continue }
+    arrivals.push((name, LoadedModule { own_marks: member.own_marks.then(translation) }))
+  }
+
+  arrivals
 }

@@ -21,6 +21,10 @@ pub type Module<Value: Owned + Copy> {
 
   // Each export's winner, by its public name.
   winners: Map<Text, Identifier>,
+
+  // The modules that loading it loads, with their own marks as it knows them: itself, and then
+  // those that its table had loaded. It holds their bindings too, so no import follows a route.
+  members: List<(Text, LoadedModule)>,
 }
 
 pub data ExportedTwice { public_name: Text }
@@ -36,12 +40,18 @@ pub fn Module.seal(
   exports: [Export],
 ) -> Module<Value> fails ExportedTwice | Unbound | Ambiguous {
   winners = winners_of(exports, table)
+  loaded_marks = loaded.marks_of(table.loaded_modules)
   var built_ins = List<Identifier>(), bindings = List<(Identifier, Sealed<Value>)>()
   for (binder, sealed) in take table.sealed_bindings() {
     if binder.marks.is_empty() { built_ins.push(binder) } else { bindings.push((binder, sealed)) }
   }
 
-  Module { name, marks: source.issued_marks(), built_ins, bindings, winners }
+  issued = source.issued_marks()
+  own = issued.filter(mark => not loaded_marks.has(mark))
+  itself = LoadedModule { own_marks: Translation.new(name, Map.of(own, mark => (mark, mark))) }
+  var members: List<(Text, LoadedModule)> = [(name, itself)]
+  for other_name, other in table.loaded_modules { members.push((other_name, other)) }
+  Module { name, marks: issued, built_ins, bindings, winners, members }
 }
 
 // Returns the public names, in the order that they were given.

@@ -240,3 +240,39 @@ test "later changes never reach a module" {
   expect second.mark_count() == 5 and second.table.size() == 5
   expect second.table.get(id("tmp", [3])) == number(2)
 }
+
+fn base() -> Module<Form> {
+  var unit = Unit(1)
+  unit.bind("x", [1])
+  unit.seal("base", [("x", id("x", [1]))])
+}
+
+// It has imported base under the last of its own marks.
+fn user_of_base(mark_count: Int) -> Unit {
+  var unit = Unit(mark_count)
+  unit.use(base(), [mark_count])
+  unit
+}
+
+fn module_a() -> Module<Form> { user_of_base(1).seal("a", [("x", id("x", [1]))]) }
+fn module_b() -> Module<Form> { user_of_base(2).seal("b", [("x", id("x", [2]))]) }
+
+test "a module that's reached by three routes is loaded once" {
+  var program = Unit(1)
+  for module in [module_a(), module_b(), base()] { program.use(module, [1]) }
+  expect program.conversions == 1 and program.mark_count() == 5
+  expect program.binders() == `x{#1} x{#2} x{#3} x{#5}`
+  for held in [1, 2, 3, 5] {
+    expect program.table.original(id("x", [held])) == id("x", [3])
+  }
+}
+
+test "it's loaded once whichever route is first" {
+  routes = [module_a(), module_b(), base()]
+  var program = Unit(1)
+  for at in each([0, 2, 1], [1, 0, 2], [1, 2, 0], [2, 0, 1], [2, 1, 0]) {
+    program.use(routes[at], [1])
+  }
+
+  expect program.conversions == 1 and program.mark_count() == 5 and program.table.size() == 4
+}

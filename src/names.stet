@@ -14,7 +14,7 @@ pub type NameTable<Value: Owned + Copy> {
   aliases: Map<Identifier, Identifier>,
   binders: Binders,
 
-  // The modules that it has loaded, by name.
+  // The modules that it has loaded, directly or through others, by name.
   internal loaded_modules: Map<Text, LoadedModule> = Map(),
 }
   claim every binder: Identifier {

@@ -5,7 +5,7 @@ import ./marks { Mark, MarkSet }
 import ./syntax { Syntax }
 
 // Says which of the importer's marks each of a module's has become.
-pub type Translation { module_name: Text, marks: Map<Mark, Mark> }
+pub type Translation { module_name: Text, internal marks: Map<Mark, Mark> }
 
 // The module's source hadn't handed out this mark when it was sealed.
 pub data ForeignMark { module_name: Text, mark: Mark }
@@ -37,4 +37,9 @@ pub fn Translation.fragment<Atom: Owned + Copy>(self, fragment: Syntax<Atom>) ->
   // Most of a template's identifiers have the same marks, so they share one translated set.
   var sets = Map<MarkSet, MarkSet>()
   fragment.map_marks(set => sets.get_or_insert_by(set, () => @set(set)))
+}
+
+// Returns one translation that does this one and then `next`.
+internal fn Translation.then(self, next: Translation) -> Translation {
+  Translation.new(@module_name, Map.of_pairs(@marks.map((from, to) => (from, next.mark(to)))))
 }

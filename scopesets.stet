@@ -35,6 +35,7 @@ pub type NearMiss = names.NearMiss
 pub type Module<Value: Owned + Copy> = modules.Module<Value>
 pub type Export = modules.Export
 pub type ExportedTwice = modules.ExportedTwice
+pub type ForeignBinding = modules.ForeignBinding
 pub type Choice = modules.Choice
 pub type NotExported = modules.NotExported
 pub type Translation = translation.Translation

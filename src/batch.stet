@@ -10,6 +10,8 @@ internal type Batch<Value: Owned + Copy> {
 
 internal fn Batch.new() -> Batch<Value> { Batch { values: Map(), aliases: Map() } }
 
+internal fn Batch.binders(self) -> List<Identifier> { @values.keys() + @aliases.keys() }
+
 // Returns what the table's `original` will, once the batch is added.
 internal fn Batch.original(self, table: NameTable<Value>, binder: Identifier) -> Identifier? {
   if @values.has(binder) { return binder }

@@ -41,6 +41,7 @@ pub fn Module.import_chosen<Value: Owned + Copy, E>(
   shared = @shared_marks(table)
   translation = @translation(shared, edit source)
   var batch = @new_bindings(table, shared, translation, convert)
+  loaded_binders = batch.binders()
   for choice in choices {
     winner = @winners.get(choice.public_name)
       else fail NotExported { module_name: @name, public_name: choice.public_name }
@@ -53,6 +54,7 @@ pub fn Module.import_chosen<Value: Owned + Copy, E>(
 
   arrivals = @new_members(table, translation)
   table.add_all(batch)
+  table.loaded_binders.extend(loaded_binders)
   for (name, arrival) in take arrivals { table.loaded_modules[name] = arrival }
 }
 
@@ -74,7 +76,8 @@ fn Module.translation(self, shared: Map<Mark, Mark>, edit source: MarkSource) ->
   Translation.new(@name, new_marks)
 }
 
-// Returns the bindings that the table hasn't loaded yet.
+// Returns the bindings that the table hasn't loaded yet. Sealing saw to it that each binding has an
+// own mark of the module that made it, so the table has just those whose marks are all shared.
 fn Module.new_bindings<Value: Owned + Copy, E>(
   self,
   table: NameTable<Value>,

@@ -33,17 +33,31 @@ ExportedTwice is Shown {
   fn text(self) -> Text { "{@public_name} is exported twice" }
 }
 
+// All of the binder's marks are from loaded modules, so it could capture their names.
+pub data ForeignBinding { binder: Identifier }
+
+ForeignBinding is Shown {
+  fn text(self) -> Text { "{@binder} belongs to another module" }
+}
+
 pub fn Module.seal(
   name: Str,
   source: MarkSource,
   table: NameTable<Value>,
   exports: [Export],
-) -> Module<Value> fails ExportedTwice | Unbound | Ambiguous {
+) -> Module<Value> fails ExportedTwice | Unbound | Ambiguous | ForeignBinding {
   winners = winners_of(exports, table)
   loaded_marks = loaded.marks_of(table.loaded_modules)
   var built_ins = List<Identifier>(), bindings = List<(Identifier, Sealed<Value>)>()
   for (binder, sealed) in take table.sealed_bindings() {
-    if binder.marks.is_empty() { built_ins.push(binder) } else { bindings.push((binder, sealed)) }
+    if binder.marks.is_empty() {
+      built_ins.push(binder)
+    } else if table.loaded_binders.has(binder)
+        or binder.marks.list().any(mark => not loaded_marks.has(mark)) {
+      bindings.push((binder, sealed))
+    } else {
+      fail ForeignBinding { binder }
+    }
   }
 
   issued = source.issued_marks()

@@ -276,3 +276,43 @@ test "it's loaded once whichever route is first" {
 
   expect program.conversions == 1 and program.mark_count() == 5 and program.table.size() == 4
 }
+
+test "a module can't bind under loaded marks alone" {
+  var a = user_of_base(1)
+  match each(1..=3) {
+    1 => a.bind("y", [2])
+    2 => a.table.alias(id("y", [2]), id("x", [2]))
+    else => a.use(base(), [2], [("x", "y")])
+  }
+
+  expect a.seal_fault([]) == `y{#2} belongs to another module`
+}
+
+test "a module can't replace a loaded binding or alias, even with its own value" {
+  var a = user_of_base(1), program = Unit(1)
+  program.use(module_a(), [1])
+  _ = a.table.rebind(id("x", [2]), number(0))
+  _ = program.table.rebind(id("x", [2]), number(0))
+  expect a.seal_fault([]) == `x{#2} belongs to another module`
+  expect program.seal_fault([]) == `x{#2} belongs to another module`
+}
+
+test "one own mark is enough, and two modules' marks aren't" {
+  var a = user_of_base(1)
+  a.bind("y", [1, 2])
+  expect a.bind("x", [2]) fails AlreadyBound { .. }
+  expect a.seal("a", []) succeeds
+
+  a.use(module_b(), [1])
+  a.bind("y", [2, 3])
+  expect a.seal_fault([]) == `y{#2, #3} belongs to another module`
+}
+
+test "the marks that a failed import used up are the importer's own" {
+  var unit = Unit(1)
+  unit.bind("x", [1])
+  expect unit.import_fault(base(), [1]) == `x{#1} is already bound`
+  unit.bind("y", [2])
+  expect unit.mark_count() == 2
+  expect unit.seal("unit", []) succeeds
+}

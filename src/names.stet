@@ -16,6 +16,9 @@ pub type NameTable<Value: Owned + Copy> {
 
   // The modules that it has loaded, directly or through others, by name.
   internal loaded_modules: Map<Text, LoadedModule> = Map(),
+
+  // The binders that loading made, and that haven't been rebound since.
+  internal loaded_binders: Set<Identifier> = Set(),
 }
   claim every binder: Identifier {
     (@values.has(binder) or @aliases.has(binder)) == @binders.has(binder.name, binder.marks)
@@ -242,6 +245,7 @@ pub fn NameTable.rebind(edit self, binder: Identifier, take value: Value) -> Val
     @original(other) == binder or identical(@get(other), (old self).get(other))
   }
 
+  @loaded_binders.swap_remove(binder)
   replaced = @values.put(binder, value)
   if @aliases.swap_remove(binder) is some(original) { return @values.get(original) }
   if replaced is none { @binders.add(binder) }

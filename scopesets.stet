@@ -14,6 +14,8 @@ import ./src/names
 import ./src/syntax
 import ./src/translation
 
+pub type Namesake = modules.Namesake
+
 pub type Mark = marks.Mark
 pub type MarkSet = marks.MarkSet
 pub type MarkSource = marks.MarkSource

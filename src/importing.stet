@@ -11,6 +11,12 @@ NotExported is Shown {
   fn text(self) -> Text { "{@module_name} does not export {@public_name}" }
 }
 
+pub data Namesake { module_name: Text }
+
+Namesake is Shown {
+  fn text(self) -> Text { "another module is named {@module_name}" }
+}
+
 // Like `import_chosen`, for every export under its public name.
 pub fn Module.import_all<Value: Owned + Copy, E>(
   self,
@@ -18,7 +24,7 @@ pub fn Module.import_all<Value: Owned + Copy, E>(
   edit table: NameTable<Value>,
   under: MarkSet,
   convert: fn(Value, Translation) -> Value fails E,
-) fails NotBound | ForeignMark | NotExported | AlreadyBound | E {
+) fails Namesake | NotBound | ForeignMark | NotExported | AlreadyBound | E {
   choices = @public_names().map(name => Choice { public_name: name, local_name: name })
   @import_chosen(edit source, edit table, under, choices, convert)
 }
@@ -33,7 +39,8 @@ pub fn Module.import_chosen<Value: Owned + Copy, E>(
   under: MarkSet,
   choices: [Choice],
   convert: fn(Value, Translation) -> Value fails E,
-) fails NotBound | ForeignMark | NotExported | AlreadyBound | E {
+) fails Namesake | NotBound | ForeignMark | NotExported | AlreadyBound | E {
+  if @namesakes(table).min() is some(module_name) { fail Namesake { module_name } }
   for binder in @built_ins {
     if table.get(binder) is none { fail NotBound { binder } }
   }
@@ -56,6 +63,17 @@ pub fn Module.import_chosen<Value: Owned + Copy, E>(
   table.add_all(batch)
   table.loaded_binders.extend(loaded_binders)
   for (name, arrival) in take arrivals { table.loaded_modules[name] = arrival }
+}
+
+// Returns the names that would stand for two modules if this one were loaded.
+fn Module.namesakes(self, table: NameTable<Value>) -> List<Text> {
+  var taken = List<Text>()
+  for (name, member) in @members {
+    differs = table.loaded_modules.get(name) is some(there) and there.outline != member.outline
+    if differs or member.outline.loaded.has(name) { taken.push(name) }
+  }
+
+  taken
 }
 
 // Returns those of the module's marks that the table has loaded already, with what they are there.
@@ -109,7 +127,12 @@ fn Module.new_members(
   var arrivals = List<(Text, LoadedModule)>()
   for (name, member) in @members {
     if table.loaded_modules.has(name) { continue }
-    arrivals.push((name, LoadedModule { own_marks: member.own_marks.then(translation) }))
+    arrivals.push(
+      (
+        name,
+        LoadedModule { outline: member.outline, own_marks: member.own_marks.then(translation) },
+      )
+    )
   }
 
   arrivals

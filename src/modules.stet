@@ -3,7 +3,7 @@
 part importing
 
 import ./identifier { Identifier }
-import ./loaded { LoadedModule }
+import ./loaded { LoadedModule, Outline }
 import ./marks { Mark, MarkSet, MarkSource }
 import ./names { AlreadyBound, Ambiguous, Batch, NameTable, NotBound, Sealed, Unbound }
 import ./translation { ForeignMark, Translation }
@@ -49,23 +49,36 @@ pub fn Module.seal(
   winners = winners_of(exports, table)
   loaded_marks = loaded.marks_of(table.loaded_modules)
   var built_ins = List<Identifier>(), bindings = List<(Identifier, Sealed<Value>)>()
+  var made_here = List<(Identifier, Identifier?)>()
   for (binder, sealed) in take table.sealed_bindings() {
-    if binder.marks.is_empty() {
-      built_ins.push(binder)
-    } else if table.loaded_binders.has(binder)
-        or binder.marks.list().any(mark => not loaded_marks.has(mark)) {
-      bindings.push((binder, sealed))
-    } else {
-      fail ForeignBinding { binder }
+    if not table.loaded_binders.has(binder) {
+      if has_only(binder, loaded_marks) { fail ForeignBinding { binder } }
+      made_here.push((binder, sealed.target()))
     }
+
+    if binder.marks.is_empty() { built_ins.push(binder) } else { bindings.push((binder, sealed)) }
   }
 
   issued = source.issued_marks()
+  outline = Outline {
+    mark_count: issued.size,
+    binders: made_here,
+    exports: exports.map(item => (item.public_name, item.reference)),
+    loaded: Map.of_pairs(table.loaded_modules.map((other, module) => (other, module.own_marks))),
+  }
+
   own = issued.filter(mark => not loaded_marks.has(mark))
-  itself = LoadedModule { own_marks: Translation.new(name, Map.of(own, mark => (mark, mark))) }
-  var members: List<(Text, LoadedModule)> = [(name, itself)]
-  for other_name, other in table.loaded_modules { members.push((other_name, other)) }
+  own_marks = Translation.new(name, Map.of(own, mark => (mark, mark)))
+  var members: List<(Text, LoadedModule)> = [
+    (name, LoadedModule { outline: Frozen.of(outline), own_marks }),
+  ]
+  for other, module in table.loaded_modules { members.push((other, module)) }
   Module { name, marks: issued, built_ins, bindings, winners, members }
+}
+
+// Whether the binder has marks, and they're all among these.
+fn has_only(binder: Identifier, among: Set<Mark>) -> Bool {
+  not binder.marks.is_empty() and binder.marks.list().all(mark => among.has(mark))
 }
 
 // Returns the public names, in the order that they were given.

@@ -316,3 +316,88 @@ test "the marks that a failed import used up are the importer's own" {
   expect unit.mark_count() == 2
   expect unit.seal("unit", []) succeeds
 }
+
+test "a module that differs from a loaded namesake is refused" {
+  var user = importer(), other = lib_unit()
+  var exports: List<(Str, Identifier)> = [("or", id("or", [1, 2]))]
+  match each(1..=8) {
+    1 => exports = []
+    2 => exports = [("either", id("or", [1, 2]))]
+    3 => exports = [("or", id("tmp", [1]))]
+    4 => exports = [("or", id("or", [1]))]
+    5 => _ = other.source.fresh()
+    6 => other.bind("private", [1])
+    7 => other.bind("built_in", [])
+    else => other.table.alias(id("private", [1]), id("or", [1]))
+  }
+
+  user.use(lib(), [1])
+  expect user.import_fault(other.seal("lib", exports), [1]) == "another module is named lib"
+}
+
+test "namesakes have to agree on what an alias is of" {
+  var user = importer(), first = lib_unit(), second = lib_unit()
+  first.table.alias(id("y", [1]), id("or", [1]))
+  if each(true, false) {
+    second.table.alias(id("y", [1]), id("tmp", [1]))
+  } else {
+    second.bind("y", [1])
+  }
+
+  user.use(first.seal("lib", []), [1])
+  expect user.import_fault(second.seal("lib", []), [1]) == "another module is named lib"
+}
+
+test "namesakes can differ in their values and their order of binding" {
+  var user = importer(), twin = Unit(3)
+  twin.bind("or", [1], 7)
+  twin.bind("tmp", [1], 8)
+  twin.bind("if", [], 9)
+  user.use(lib(), [1])
+  before = copy user.table
+  user.use(twin.seal("lib", [("or", id("or", [1, 2]))]), [1])
+  expect user.table == before and user.conversions == 2
+}
+
+test "a namesake is refused when either is reached through another module" {
+  other_base = Unit(1).seal("base", [])
+  (first, second) = each((other_base, module_a()), (module_a(), other_base))
+  var program = Unit(1)
+  program.use(first, [1])
+  expect program.import_fault(second, [1]) == "another module is named base"
+}
+
+test "namesakes have to agree on which of their marks were loaded" {
+  var early = Unit(0), late = Unit(1), program = Unit(0)
+  empty = Unit(1).seal("empty", [])
+  early.use(empty, [])
+  _ = early.source.fresh()
+  late.use(empty, [])
+  program.use(early.seal("a", []), [])
+  expect program.import_fault(each(late, Unit(2)).seal("a", []), []) == "another module is named a"
+}
+
+test "a module that has loaded its own namesake can't be imported" {
+  var program = each(Unit(1), user_of_base(1))
+  expect program.import_fault(user_of_base(1).seal("base", []), [1])
+    == "another module is named base"
+}
+
+test "the fault that's reported doesn't depend on the order of binding" {
+  var trespasser = user_of_base(1)
+  var needy = Unit(1)
+  var binders = Unit(1)
+  var values = Unit(1)
+  var program = Unit(1)
+  for at in each([1, 2, 3], [1, 3, 2], [2, 1, 3], [2, 3, 1], [3, 1, 2], [3, 2, 1]) {
+    trespasser.bind("y{at}", [2])
+    needy.bind("y{at}", [])
+    binders.bind("y{at}", [10 - at])
+    values.table.bind(id("y{at}", [1]), template(10 - at, 1))
+  }
+
+  expect trespasser.seal_fault([]) == `y1{#2} belongs to another module`
+  expect program.import_fault(needy.seal("lib", []), [1]) == `y1{} is not bound`
+  expect program.import_fault(binders.seal("lib", []), [1]) == "#9 is not a mark of lib"
+  expect program.import_fault(values.seal("lib", []), [1]) == "#9 is not a mark of lib"
+}

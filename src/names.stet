@@ -352,6 +352,10 @@ pub fn NameTable.means_same(self, first: Identifier, second: Identifier) -> Bool
 // What a module keeps of a binding.
 internal type Sealed<Value: Owned + Copy> = value(Value) | alias(Identifier)
 
+internal fn Sealed.target(self) -> Identifier? {
+  if self is :alias(target) { target } else { none }
+}
+
 // Returns a copy of every binding, in order of their binders.
 internal fn NameTable.sealed_bindings(self) -> List<(Identifier, Sealed<Value>)> {
   var bindings = List<(Identifier, Sealed<Value>)>()

@@ -5,7 +5,7 @@ part of names
 // Bindings that have been checked against a table, and are waiting to be added to it.
 internal type Batch<Value: Owned + Copy> {
   values: Map<Identifier, Value>,
-  aliases: Map<Identifier, Identifier>,
+  aliases: Map<Identifier, Alias>,
 }
 
 internal fn Batch.new() -> Batch<Value> { Batch { values: Map(), aliases: Map() } }
@@ -14,8 +14,12 @@ internal fn Batch.binders(self) -> List<Identifier> { @values.keys() + @aliases.
 
 // Returns what the table's `original` will, once the batch is added.
 internal fn Batch.original(self, table: NameTable<Value>, binder: Identifier) -> Identifier? {
-  if @values.has(binder) { return binder }
-  if @aliases.get(binder) is some(original) { original } else { table.original(binder) }
+  @alias_of(table, binder)?.original
+}
+
+fn Batch.alias_of(self, table: NameTable<Value>, target: Identifier) -> Alias? {
+  if @values.has(target) { return Alias { original: target } }
+  if @aliases.get(target) is some(alias) { alias } else { table.alias_of(target) }
 }
 
 internal fn Batch.bind(edit self, table: NameTable<Value>, binder: Identifier, take value: Value) {
@@ -29,16 +33,21 @@ internal fn Batch.alias(
   binder: Identifier,
   target: Identifier,
 ) {
-  original = @original(table, target) else fail NotBound { binder: target }
+  alias = @alias_of(table, target) else fail NotBound { binder: target }
   if @original(table, binder) is not none { fail AlreadyBound { binder } }
-  @aliases[binder] = original
+  @aliases[binder] = if target.marks.is_empty() {
+    Alias { ..alias, built_in: target }
+  } else {
+    alias
+  }
 }
 
 // Whether its binders are all new to the table, and each of its aliases has an original.
 internal spec fn Batch.fits(self, table: NameTable<Value>) -> Bool {
   (every binder, _ in @values { table.get(binder) is none and not @aliases.has(binder) })
-    and every binder, original in @aliases {
-      table.get(binder) is none and (@values.has(original) or table.values.has(original))
+    and every binder, alias in @aliases {
+      table.get(binder) is none
+        and (@values.has(alias.original) or table.values.has(alias.original))
     }
 }
 
@@ -50,8 +59,8 @@ internal fn NameTable.add_all(edit self, batch: Batch<Value>) {
     @binders.add(binder)
   }
 
-  for binder, original in batch.aliases {
-    @aliases[binder] = original
+  for binder, alias in batch.aliases {
+    @aliases[binder] = alias
     @binders.add(binder)
   }
 }

@@ -401,3 +401,20 @@ test "the fault that's reported doesn't depend on the order of binding" {
   expect program.import_fault(binders.seal("lib", []), [1]) == "#9 is not a mark of lib"
   expect program.import_fault(values.seal("lib", []), [1]) == "#9 is not a mark of lib"
 }
+
+test "an exported built-in has one original, even by a route where it was an alias" {
+  var unit = lib_unit(), middle = Unit(1), program = importer()
+  unit.table.alias(id("when", [1]), id("if", []))
+  inner = unit.seal("lib", [("when", id(each("when", "if"), [1]))])
+
+  middle.bind("branch", [1])
+  middle.table.alias(id("if", []), id("branch", [1]))
+  middle.use(inner, [1])
+  middle.table.alias(id("whenever", [1]), id("when", [1]))
+  outer = middle.seal("middle", [("when", id(each("when", "whenever"), [1]))])
+
+  (first, second) = each((inner, outer), (outer, inner))
+  program.use(first, [1])
+  program.use(second, [1])
+  expect program.table.original(id("when", [1])) == id("if", [])
+}

@@ -11,7 +11,7 @@ import ./marks { Mark, MarkSet }
 // An alias is a binder that has no value of its own, and gives that of its *original*.
 pub type NameTable<Value: Owned + Copy> {
   values: Map<Identifier, Value>,
-  aliases: Map<Identifier, Identifier>,
+  aliases: Map<Identifier, Alias>,
   binders: Binders,
 
   // The modules that it has loaded, directly or through others, by name.
@@ -25,7 +25,15 @@ pub type NameTable<Value: Owned + Copy> {
   }
 
   // No alias dangles, and there are no chains or cycles to follow.
-  claim every binder, original in @aliases { @values.has(original) and not @values.has(binder) }
+  claim every binder, alias in @aliases { @values.has(alias.original) and not @values.has(binder) }
+
+type Alias {
+  original: Identifier,
+
+  // The built-in that an imported module meant by it. If this table is sealed, the next importer's
+  // stands in again, or else the alias's original would depend on the route that it came by.
+  built_in: Identifier? = none,
+}
 
 // If the binder is an alias, `alias_of` is its original, and the value is that one's.
 pub data Binding<Value: Owned + Copy> {
@@ -173,7 +181,11 @@ pub fn NameTable.size(self) -> Size { @values.size + @aliases.size }
 pub fn NameTable.get(self, binder: Identifier) -> read Value? {
   from self
 
-  if @aliases.get(binder) is some(original) { @values.get(original) } else { @values.get(binder) }
+  if @aliases.get(binder) is some(alias) {
+    @values.get(alias.original)
+  } else {
+    @values.get(binder)
+  }
 }
 
 // Returns the original of what's bound under exactly this name and these marks.
@@ -181,7 +193,12 @@ pub fn NameTable.original(self, binder: Identifier) -> Identifier? {
   claim (result is none) == (@get(binder) is none)
   claim if result is some(original) { identical(@get(binder), @get(original)) }
 
-  if @values.has(binder) { binder } else { @aliases.get(binder) }
+  if @values.has(binder) { binder } else { @aliases.get(binder)?.original }
+}
+
+// Returns what an alias of this target holds, or none if it isn't bound.
+fn NameTable.alias_of(self, target: Identifier) -> Alias? {
+  if @values.has(target) { Alias { original: target } } else { @aliases.get(target) }
 }
 
 // Makes a binding, unless there's already one with the same name and marks.
@@ -225,9 +242,9 @@ pub fn NameTable.alias(edit self, binder: Identifier, target: Identifier)
     other == binder or @original(other) == (old self).original(other)
   }
 
-  original = @original(target) else fail NotBound { binder: target }
+  alias = @alias_of(target) else fail NotBound { binder: target }
   if @get(binder) is not none { fail AlreadyBound { binder } }
-  @aliases[binder] = original
+  @aliases[binder] = alias
   @binders.add(binder)
 }
 
@@ -247,7 +264,7 @@ pub fn NameTable.rebind(edit self, binder: Identifier, take value: Value) -> Val
 
   @loaded_binders.swap_remove(binder)
   replaced = @values.put(binder, value)
-  if @aliases.swap_remove(binder) is some(original) { return @values.get(original) }
+  if @aliases.swap_remove(binder) is some(alias) { return @values.get(alias.original) }
   if replaced is none { @binders.add(binder) }
   replaced
 }
@@ -293,7 +310,7 @@ pub fn NameTable.resolve(self, reference: Identifier) -> Binding<Value>? fails A
 
   // With a plain index here, an importer's release would reject the guard as unproved.
   value = @get(binder) else panic("every binder has a value")
-  Binding { alias_of: @aliases.get(binder), binder, value }
+  Binding { alias_of: @aliases.get(binder)?.original, binder, value }
 }
 
 // Like `resolve`, but it explains a reference that has no candidate. That reads every binding of
@@ -360,7 +377,10 @@ internal fn Sealed.target(self) -> Identifier? {
 internal fn NameTable.sealed_bindings(self) -> List<(Identifier, Sealed<Value>)> {
   var bindings = List<(Identifier, Sealed<Value>)>()
   for binder, value in @values { bindings.push((binder, :value(value))) }
-  for binder, original in @aliases { bindings.push((binder, :alias(original))) }
+  for binder, alias in @aliases {
+    bindings.push((binder, :alias(alias.built_in else alias.original)))
+  }
+
   bindings.sort_with((a, b) => a.0.precedes(b.0))
   bindings
 }

@@ -2,7 +2,7 @@
 // only printed.
 
 import random
-import scopesets { Identifier, MarkSet, MarkSource, NameTable, Syntax }
+import scopesets { Choice, Export, Identifier, MarkSet, MarkSource, Module, NameTable, Syntax }
 
 fn check(holds: Bool) {
   if not holds { panic("wrong answer") }
@@ -126,6 +126,74 @@ fn many_near_misses_bound_in_no_order(count: Size) {
   check(unbound.near_misses.map(miss => miss.binder) == binders)
 }
 
+// The name is inside `depth` groups, each with an origin of its own.
+fn buried(name: Identifier, depth: Size) -> Syntax<Int> {
+  var fragment = Syntax<Int>.new(:identifier(name))
+  for level in 0..depth { fragment = Syntax.new(:group([fragment]), origin: level) }
+  fragment
+}
+
+// Each binding has a mark and an export of its own, and the first holds a deep template.
+fn wide_module(count: Size, depth: Size) -> Module<Syntax<Int>> {
+  var marks = MarkSource.new(), names = NameTable<Syntax<Int>>.new(), exports = List<Export>()
+  for index in 0..count {
+    reference = Identifier("x").add(marks.fresh())
+    names.bind(reference, buried(reference, if index == 0 { depth } else { 0 }))
+    exports.push(Export { public_name: "x{index}", reference })
+  }
+
+  Module.seal("wide", marks, names, exports)
+}
+
+fn a_large_module(count: Size, depth: Size) {
+  var marks = MarkSource.new(), names = NameTable<Syntax<Int>>.new()
+  top = MarkSet.of([marks.fresh()])
+  wide_module(count, depth).import_all(edit marks, edit names, top, (form, to) => to.fragment(form))
+  check(names.size() == 2 * count)
+  for index in 0..count {
+    found = names.resolve(Identifier { name: "x{index}", marks: top }) else panic("it's exported")
+    check("{found.original()}" == "x\{#{index + 2}}")
+    check(found.value == buried(found.original(), if index == 0 { depth } else { 0 }))
+  }
+}
+
+fn one_module_imported_in_many_scopes(count: Size, scope_count: Size) {
+  var marks = MarkSource.new(), names = NameTable<Syntax<Int>>.new()
+  module = wide_module(count, 0)
+  choices = [Choice { public_name: "x0", local_name: "y" }]
+  for _ in 0..scope_count {
+    scope = MarkSet.of([marks.fresh()])
+    module.import_chosen(edit marks, edit names, scope, choices, (form, to) => to.fragment(form))
+  }
+
+  check(names.size() == count + scope_count)
+}
+
+// Each imports the two before it, so the routes to the first grow as the Fibonacci numbers do.
+fn a_ladder_of_modules(count: Size) {
+  var modules = List<Module<Int>>()
+  for index in 0..count {
+    var marks = MarkSource.new(), names = NameTable<Int>.new()
+    reference = Identifier("x{index}").add(marks.fresh())
+    names.bind(reference, index)
+    for module in modules.last_items(2) {
+      module.import_all(edit marks, edit names, reference.marks, (value, _) => value)
+    }
+
+    exports = [Export { public_name: reference.name, reference }]
+    modules.push(Module.seal("m{index}", marks, names, exports))
+  }
+
+  var marks = MarkSource.new(), names = NameTable<Int>.new(), converted = List<Int>()
+  modules[count - 1].import_all(edit marks, edit names, MarkSet.new(), (value, _) => {
+    converted.push(value)
+    value
+  })
+
+  check(converted.sorted() == List.filled_by(count, index => index))
+  check("{marks.fresh()}" == "#{count + 1}")
+}
+
 fn timed<E>(title: Str, run: fn() fails E) {
   start = Clock.monotonic()
   run()
@@ -147,4 +215,11 @@ fn main() {
   timed("a fragment 1,000,000 deep", () => a_deep_fragment(1_000_000))
   timed("10,000 rivals", () => many_rivals(10_000))
   timed("1,000,000 near misses, shuffled", () => many_near_misses_bound_in_no_order(1_000_000))
+  timed("a module of 100,000 exports, one 100,000 deep", () => a_large_module(100_000, 100_000))
+  timed(
+    "100 imports from as large a module",
+    () => one_module_imported_in_many_scopes(100_000, 100),
+  )
+  timed("40 modules that each import the last two", () => a_ladder_of_modules(40))
+  timed("400 such modules", () => a_ladder_of_modules(400))
 }

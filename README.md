@@ -44,7 +44,7 @@ That's examples/basic.stet. demo/ has a whole hygienic expander to start from, w
 
 | Type | What it's for |
 |-|-|
-| `MarkSource` | `fresh()` returns a new `Mark`. Every source counts from #1, so **use one source** for all the syntax and tables that can meet. |
+| `MarkSource` | `fresh()` returns a new `Mark`. Every source counts from #1, so **use one source** for all the syntax and tables that can meet, unless they meet by an import. |
 | `Identifier` | A name and a `MarkSet`. `add`, `remove` and `flip` return a changed one. |
 | `Syntax<Atom>` | An immutable fragment: an identifier, an atom of yours or a group, with an optional `origin` for your error messages. `add`, `remove` and `flip` mark all of it lazily. `open()`, `child(i)` and `identifier()` read it. |
 | `Change` | Any run of additions, removals and flips, joined by `then`, to `apply` to an identifier or a fragment. `Change.remove_all(set)` strips several marks at once. |
@@ -55,6 +55,71 @@ Rivals are in order of their marks. Two bindings' marks are read oldest first, a
 A printed message names the first five at most. If there are more, an unbound one ends `; and N more`, and an ambiguous one ends ` or N more`. The lists `rivals` and `near_misses` hold them all, and each can be printed.
 
 A lookup copies the winner's value, so keep a large one in a `Frozen`. A `Syntax` is already cheap to copy.
+
+## Aliases
+
+`names.alias(binder, target)` gives another name to what's bound under exactly `target`, and refuses a missing target or a duplicate. An alias counts and competes like any binding, by its own name and marks. Finding it also gives its `original()`, and that one's current value. An alias of an alias takes that one's original, and any other binding is its own. Rebinding an alias makes it ordinary, and changes no other binding.
+
+`names.means_same(a, b)` says whether two references' winners have one original, or both are unbound and have one name. It fails on an ambiguity, `a`'s first.
+
+## Modules
+
+A module is expanded once, with a source and a table of its own, and can then be imported anywhere.
+
+```stet
+import local/scopesets { Export, Identifier, MarkSource, Module, NameTable, Syntax }
+
+type Form = Syntax<Text>
+
+// Exports a macro, `greet`, whose template calls a private `helper`.
+fn library() -> Module<Form> {
+  var marks = MarkSource.new(), names = NameTable<Form>.new()
+  top = marks.fresh()
+  (greet, helper) = (Identifier("greet").add(top), Identifier("helper").add(top))
+  names.bind(helper, Syntax.new(:atom("the library's helper")))
+  names.bind(greet, Syntax.new(:group([Syntax.new(:identifier(helper))])))
+  Module.seal("greetings", marks, names, [Export { public_name: "greet", reference: greet }])
+}
+
+fn main() {
+  // This source counts from #1 too, so both helpers start out as helper{#1}.
+  var marks = MarkSource.new(), names = NameTable<Form>.new()
+  top = marks.fresh()
+  (greet, helper) = (Identifier("greet").add(top), Identifier("helper").add(top))
+  names.bind(helper, Syntax.new(:atom("the user's helper")))
+
+  library().import_all(edit marks, edit names, greet.marks, (form, translation) => {
+    translation.fragment(form)
+  })
+
+  macro = names.resolve(greet) else panic("greet was imported")
+  expansion = macro.value.flip(marks.fresh())
+  Console.print("{greet} is an alias of {macro.original()}, and expands to {expansion}")
+
+  inserted = expansion.child(0)?.identifier() else panic("the template calls a name")
+  for reference in [inserted, helper] {
+    if names.resolve(reference) is some(found) { Console.print("{reference} is {found.value}") }
+  }
+}
+```
+```text
+greet{#1} is an alias of greet{#2}, and expands to (helper{#2, #3})
+helper{#2, #3} is the library's helper
+helper{#1} is the user's helper
+```
+
+That's examples/modules.stet.
+
+`Module.seal` copies what it needs, so later changes never reach the module. It refuses a repeated public name, an export with no winner, and a binding that you made or replaced whose marks are all from loaded modules. `public_names()` lists the exports in the order given.
+
+`import_all` binds every export as an alias, by its public name and under the marks that you give. `import_chosen` takes a list of `Choice { public_name, local_name }` instead. An identifier that's already bound with the same original stays, and any other duplicate or an unknown export fails. A failed import leaves the table as it was, though it may use up marks.
+
+- **The first import loads the module.** Each of its marks becomes a fresh one of yours, oldest first, and all its bindings arrive under those, private ones too. Your *own* marks are those that no loading made. A table loads a module once, whether it's imported directly or through others.
+- **You convert each value that's loaded,** since only you know where it holds marks. The `Translation` has `mark`, `set`, `identifier` and `fragment`, which fail on a mark that the module didn't have. Nothing detects a mark that you leave untranslated. Your own failures are passed on.
+- **Bindings with no marks are built-ins.** They stay behind, yours stand in for them, and a missing one fails the import. That goes for aliases too, so inside a module, import under a mark of its own.
+- **Modules are known by name.** One that differs from a loaded namesake in anything but values is refused.
+
+There are three limits. A module holds one table, so it can't span namespaces or phases. It lives in memory, and can't be saved. And its values aren't compared, so if two namesakes differ only in those, a table keeps the first one's.
 
 ## Costs
 

@@ -181,11 +181,8 @@ pub fn NameTable.size(self) -> Size { @values.size + @aliases.size }
 pub fn NameTable.get(self, binder: Identifier) -> read Value? {
   from self
 
-  if @aliases.get(binder) is some(alias) {
-    @values.get(alias.original)
-  } else {
-    @values.get(binder)
-  }
+  if @values.get(binder) is some(value) { return value }
+  @values.get((try @aliases.get(binder)).original)
 }
 
 // Returns the original of what's bound under exactly this name and these marks.
@@ -262,9 +259,13 @@ pub fn NameTable.rebind(edit self, binder: Identifier, take value: Value) -> Val
     @original(other) == binder or identical(@get(other), (old self).get(other))
   }
 
-  @loaded_binders.swap_remove(binder)
+  // The tests for emptiness spare a table that has no modules or aliases the cost of a search.
+  if not @loaded_binders.is_empty() { @loaded_binders.swap_remove(binder) }
   replaced = @values.put(binder, value)
-  if @aliases.swap_remove(binder) is some(alias) { return @values.get(alias.original) }
+  if not @aliases.is_empty() and @aliases.swap_remove(binder) is some(alias) {
+    return @values.get(alias.original)
+  }
+
   if replaced is none { @binders.add(binder) }
   replaced
 }
@@ -310,6 +311,7 @@ pub fn NameTable.resolve(self, reference: Identifier) -> Binding<Value>? fails A
 
   // With a plain index here, an importer's release would reject the guard as unproved.
   value = @get(binder) else panic("every binder has a value")
+  if @aliases.is_empty() { return Binding { binder, value } }
   Binding { alias_of: @aliases.get(binder)?.original, binder, value }
 }
 

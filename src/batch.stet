@@ -12,6 +12,10 @@ internal fn Batch.new() -> Batch<Value> { Batch { values: Map(), aliases: Map() 
 
 internal fn Batch.binders(self) -> List<Identifier> { @values.keys() + @aliases.keys() }
 
+internal spec fn Batch.has(self, binder: Identifier) -> Bool {
+  @values.has(binder) or @aliases.has(binder)
+}
+
 // Returns what the table's `original` will, once the batch is added.
 internal fn Batch.original(self, table: NameTable<Value>, binder: Identifier) -> Identifier? {
   @alias_of(table, binder)?.original
@@ -51,15 +55,48 @@ internal spec fn Batch.fits(self, table: NameTable<Value>) -> Bool {
     }
 }
 
+// Whether each of the earlier table's bindings is here, with the same value and original.
+pub spec fn NameTable.keeps(self, earlier: NameTable<Value>) -> Bool {
+  every binder: Identifier {
+    if earlier.get(binder) is not none {
+      identical(@get(binder), earlier.get(binder)) and @original(binder) == earlier.original(binder)
+    }
+  }
+}
+
 internal fn NameTable.add_all(edit self, batch: Batch<Value>) {
   proved require batch.fits(self)
+  claim every binder: Identifier { @original(binder) == batch.original(old self, binder) }
+  claim @keeps(old self)
 
   for binder, value in batch.values {
+    invariant every other: Identifier {
+      (@values.has(other) or @aliases.has(other)) == @binders.has(other.name, other.marks)
+    }
+
+    invariant every other: Identifier {
+      is_done = batch.values.has(other) and not _rest.has(other)
+      identical(
+        @values.get(other),
+        if is_done { batch.values.get(other) } else { (old @values).get(other) },
+      )
+    }
+
     @values[binder] = value
     @binders.add(binder)
   }
 
   for binder, alias in batch.aliases {
+    invariant every other: Identifier {
+      (@values.has(other) or @aliases.has(other)) == @binders.has(other.name, other.marks)
+    }
+
+    invariant every other: Identifier {
+      is_done = batch.aliases.has(other) and not _rest.has(other)
+      @aliases.get(other)
+        == if is_done { batch.aliases.get(other) } else { (old @aliases).get(other) }
+    }
+
     @aliases[binder] = alias
     @binders.add(binder)
   }

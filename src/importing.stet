@@ -17,6 +17,25 @@ Namesake is Shown {
   fn text(self) -> Text { "another module is named {@module_name}" }
 }
 
+// Nothing private leaks: all that's new to a name with only marks that the source had handed out is
+// aliases, under the marks that the caller gave.
+pub spec fn adds_only_exports<Value: Owned + Copy>(
+  before: NameTable<Value>,
+  after: NameTable<Value>,
+  source: MarkSource,
+  under: MarkSet,
+) -> Bool {
+  every binder: Identifier {
+    if before.get(binder) is none and after.get(binder) is not none {
+      has_fresh_mark(binder, source) or (binder.marks == under and after.original(binder) != binder)
+    }
+  }
+}
+
+spec fn has_fresh_mark(binder: Identifier, source: MarkSource) -> Bool {
+  any mark: Mark { binder.marks.has(mark) and not source.has_issued(mark) }
+}
+
 // Like `import_chosen`, for every export under its public name.
 pub fn Module.import_all<Value: Owned + Copy, E>(
   self,
@@ -25,6 +44,10 @@ pub fn Module.import_all<Value: Owned + Copy, E>(
   under: MarkSet,
   convert: fn(Value, Translation) -> Value fails E,
 ) fails Namesake | NotBound | ForeignMark | NotExported | AlreadyBound | E {
+  claim if fails { identical(table, old table) }
+  claim table.keeps(old table)
+  claim adds_only_exports(old table, table, old source, under)
+
   choices = @public_names().map(name => Choice { public_name: name, local_name: name })
   @import_chosen(edit source, edit table, under, choices, convert)
 }
@@ -40,6 +63,16 @@ pub fn Module.import_chosen<Value: Owned + Copy, E>(
   choices: [Choice],
   convert: fn(Value, Translation) -> Value fails E,
 ) fails Namesake | NotBound | ForeignMark | NotExported | AlreadyBound | E {
+  claim if fails { identical(table, old table) }
+  claim table.keeps(old table)
+  claim adds_only_exports(old table, table, old source, under)
+  claim if succeeds {
+    every choice in choices {
+      @public_names().has(choice.public_name)
+        and table.get(Identifier { name: choice.local_name, marks: under }) is not none
+    }
+  }
+
   if @namesakes(table).min() is some(module_name) { fail Namesake { module_name } }
   for binder in @built_ins {
     if table.get(binder) is none { fail NotBound { binder } }
@@ -49,17 +82,9 @@ pub fn Module.import_chosen<Value: Owned + Copy, E>(
   translation = @translation(shared, edit source)
   var batch = @new_bindings(table, shared, translation, convert)
   loaded_binders = batch.binders()
-  for choice in choices {
-    winner = @winners.get(choice.public_name)
-      else fail NotExported { module_name: @name, public_name: choice.public_name }
-    binder = Identifier { name: choice.local_name, marks: under }
-    target = translation.identifier(winner)
-    stays =
-      batch.original(table, binder) is some(original) and batch.original(table, target) == original
-    if not stays { batch.alias(table, binder, target) }
-  }
-
+  @alias_exports(edit batch, table, translation, under, choices)
   arrivals = @new_members(table, translation)
+
   table.add_all(batch)
   table.loaded_binders.extend(loaded_binders)
   for (name, arrival) in take arrivals { table.loaded_modules[name] = arrival }
@@ -89,6 +114,10 @@ fn Module.shared_marks(self, table: NameTable<Value>) -> Map<Mark, Mark> {
 
 // Gives each mark that isn't shared a fresh one, oldest first.
 fn Module.translation(self, shared: Map<Mark, Mark>, edit source: MarkSource) -> Translation {
+  claim every mark, image in result.marks {
+    if shared.has(mark) { shared.get(mark) == image } else { not (old source).has_issued(image) }
+  }
+
   var new_marks = Map<Mark, Mark>()
   for mark in @marks { new_marks[mark] = shared.get(mark) else source.fresh() }
   Translation.new(@name, new_marks)
@@ -103,10 +132,24 @@ fn Module.new_bindings<Value: Owned + Copy, E>(
   translation: Translation,
   convert: fn(Value, Translation) -> Value fails E,
 ) -> Batch<Value> {
+  claim if succeeds { result.fits(table) }
+  claim if succeeds {
+    every binder: Identifier {
+      if result.has(binder) { has_new_mark(binder, shared, translation) }
+    }
+  }
+
   var batch = Batch<Value>.new(), aliases = List<(Identifier, Identifier)>()
   for (old_binder, sealed) in @bindings {
+    invariant every binder: Identifier {
+      if batch.has(binder) { has_new_mark(binder, shared, translation) }
+    }
+
+    invariant every alias in aliases { has_new_mark(alias.0, shared, translation) }
+
     if old_binder.marks.list().all(mark => shared.has(mark)) { continue }
     binder = translation.identifier(old_binder)
+    prove has_new_mark(binder, shared, translation)
     match sealed {
       :value(value) => batch.bind(table, binder, convert(value, translation))
       :alias(target) => aliases.push((binder, target))
@@ -114,8 +157,60 @@ fn Module.new_bindings<Value: Owned + Copy, E>(
   }
 
   // An alias may be sorted before its target, so these go last.
-  for (binder, target) in aliases { batch.alias(table, binder, translation.identifier(target)) }
+  for (binder, target) in aliases {
+    invariant every other: Identifier {
+      if batch.has(other) { has_new_mark(other, shared, translation) }
+    }
+
+    batch.alias(table, binder, translation.identifier(target))
+  }
+
   batch
+}
+
+spec fn has_new_mark(
+  binder: Identifier,
+  shared: Map<Mark, Mark>,
+  translation: Translation,
+) -> Bool {
+  any mark: Mark {
+    not shared.has(mark) and translation.marks.get(mark) is some(image) and binder.marks.has(image)
+  }
+}
+
+// Adds an alias for each choice, unless its identifier is already bound with the same original.
+fn Module.alias_exports(
+  self,
+  edit batch: Batch<Value>,
+  table: NameTable<Value>,
+  translation: Translation,
+  under: MarkSet,
+  choices: [Choice],
+) {
+  proved require batch.fits(table)
+  claim batch.fits(table)
+  claim every binder: Identifier {
+    if batch.has(binder) and not (old batch).has(binder) {
+      binder.marks == under and batch.original(table, binder) != binder
+    }
+  }
+
+  claim if succeeds {
+    every choice in choices {
+      @winners.has(choice.public_name)
+        and batch.original(table, Identifier { name: choice.local_name, marks: under }) is not none
+    }
+  }
+
+  for choice in choices {
+    winner = @winners.get(choice.public_name)
+      else fail NotExported { module_name: @name, public_name: choice.public_name }
+    binder = Identifier { name: choice.local_name, marks: under }
+    target = translation.identifier(winner)
+    stays =
+      batch.original(table, binder) is some(original) and batch.original(table, target) == original
+    if not stays { batch.alias(table, binder, target) }
+  }
 }
 
 // Returns the members that the table hasn't loaded yet, as it will know them.

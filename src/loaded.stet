@@ -27,12 +27,15 @@ internal data LoadedModule {
   own_marks: Translation,
 }
 
+internal spec fn was_made_by(mark: Mark, modules: Map<Text, LoadedModule>) -> Bool {
+  any _, module in modules {
+    any _, made in module.own_marks.marks { made == mark }
+  }
+}
+
 // Returns the marks that loading these modules made.
 internal fn marks_of(modules: Map<Text, LoadedModule>) -> Set<Mark> {
-  var made = Set<Mark>()
-  for _, module in modules {
-    for _, mark in module.own_marks.marks { made.add(mark) }
-  }
+  claim every mark: Mark { result.has(mark) == was_made_by(mark, modules) }
 
-  made
+  Set.of(modules.values().flat_map(module => module.own_marks.marks.values()))
 }

@@ -40,12 +40,33 @@ ForeignBinding is Shown {
   fn text(self) -> Text { "{@binder} belongs to another module" }
 }
 
+spec fn can_export<Value: Owned + Copy>(exports: [Export], table: NameTable<Value>) -> Bool {
+  exports.all_distinct(item => item.public_name) and every item in exports {
+    not table.is_unbound(item.reference) and not table.is_ambiguous(item.reference)
+  }
+}
+
+spec fn is_foreign<Value: Owned + Copy>(binder: Identifier, table: NameTable<Value>) -> Bool {
+  table.get(binder) is not none
+    and not table.loaded_binders.has(binder)
+    and not binder.marks.is_empty()
+    and every mark: Mark {
+      if binder.marks.has(mark) { loaded.was_made_by(mark, table.loaded_modules) }
+    }
+}
+
 pub fn Module.seal(
   name: Str,
   source: MarkSource,
   table: NameTable<Value>,
   exports: [Export],
 ) -> Module<Value> fails ExportedTwice | Unbound | Ambiguous | ForeignBinding {
+  claim succeeds
+    == (can_export(exports, table) and every binder: Identifier { not is_foreign(binder, table) })
+  claim if succeeds {
+    result.public_names() == exports.map(item => item.public_name)
+  }
+
   winners = winners_of(exports, table)
   loaded_marks = loaded.marks_of(table.loaded_modules)
   var built_ins = List<Identifier>(), bindings = List<(Identifier, Sealed<Value>)>()
@@ -78,6 +99,11 @@ pub fn Module.seal(
 
 // Whether the binder has marks, and they're all among these.
 fn has_only(binder: Identifier, among: Set<Mark>) -> Bool {
+  claim result
+    == (not binder.marks.is_empty() and every mark: Mark {
+      if binder.marks.has(mark) { among.has(mark) }
+    })
+
   not binder.marks.is_empty() and binder.marks.list().all(mark => among.has(mark))
 }
 
@@ -88,6 +114,9 @@ fn winners_of<Value: Owned + Copy>(
   exports: [Export],
   table: NameTable<Value>,
 ) -> Map<Text, Identifier> {
+  claim succeeds == can_export(exports, table)
+  claim if succeeds { result.keys() == exports.map(item => item.public_name) }
+
   var seen = Set<Text>()
   for item in exports {
     if not seen.add(item.public_name) { fail ExportedTwice { public_name: item.public_name } }

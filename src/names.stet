@@ -361,6 +361,15 @@ pub fn NameTable.means_same(self, first: Identifier, second: Identifier) -> Bool
     }
   }
 
+  // A reference has one winner at most.
+  prove every a: Identifier {
+    every b: Identifier {
+      if (@wins(a, first) and @wins(b, first)) or (@wins(a, second) and @wins(b, second)) { a == b }
+    }
+  } by {
+    marks.same_marks_are_equal(a.marks, b.marks)
+  }
+
   match (@resolve(first), @resolve(second)) {
     (some(a), some(b)) => a.original() == b.original()
     (none, none) => first.name == second.name
@@ -377,9 +386,30 @@ internal fn Sealed.target(self) -> Identifier? {
 
 // Returns a copy of every binding, in order of their binders.
 internal fn NameTable.sealed_bindings(self) -> List<(Identifier, Sealed<Value>)> {
+  claim every binder: Identifier {
+    (any binding in result { binding.0 == binder }) == (@get(binder) is not none)
+  }
+
   var bindings = List<(Identifier, Sealed<Value>)>()
-  for binder, value in @values { bindings.push((binder, :value(value))) }
+  for binder, value in @values {
+    invariant every binding in bindings { @get(binding.0) is not none }
+    invariant every other, _ in @values {
+      _rest.has(other) or any binding in bindings { binding.0 == other }
+    }
+
+    bindings.push((binder, :value(value)))
+  }
+
   for binder, alias in @aliases {
+    invariant every binding in bindings { @get(binding.0) is not none }
+    invariant every other, _ in @values {
+      any binding in bindings { binding.0 == other }
+    }
+
+    invariant every other, _ in @aliases {
+      _rest.has(other) or any binding in bindings { binding.0 == other }
+    }
+
     bindings.push((binder, :alias(alias.built_in else alias.original)))
   }
 

@@ -23,6 +23,16 @@ pub fn Translation.mark(self, mark: Mark) -> Mark fails ForeignMark {
 }
 
 pub fn Translation.set(self, set: MarkSet) -> MarkSet fails ForeignMark {
+  claim succeeds == every mark: Mark {
+    if set.has(mark) { @marks.has(mark) }
+  }
+
+  claim if succeeds {
+    every image: Mark {
+      result.has(image) == any mark: Mark { set.has(mark) and @marks.get(mark) == image }
+    }
+  }
+
   MarkSet.of(set.list().map(mark => @mark(mark)))
 }
 

@@ -135,13 +135,13 @@ The demo stops an everyday runaway in about 0.1 s, or in 0.4 s and 340 MB if it'
 
 ## Panics and loops
 
-`stet add` says that the package has "1 call of `panic`, 1 unproved guard that could panic and 2 loops that may not terminate". It counts those without trying the package's claims.
+`stet add` says that the package has "1 call of `panic`, 1 unproved guard that could panic and 3 loops that may not terminate". It counts those without trying the package's claims.
 
 | What | Where | Can a caller meet it? |
 |-|-|-|
 | The call of `panic` | `NameTable.resolve`, if the winner had no value | No. It's proved that `resolve` never panics. |
 | The guard | The counter in `MarkSource.fresh`, which panics sooner than repeat a mark | Only after 2^63 - 1 marks from one source, which is 292 years at a billion a second. |
-| The two loops | `==` on fragments, and printing one | Every such call runs one, and both are proved to end. A program that says `must terminate` can use them, if its atoms' own `==` and printing end. |
+| The three loops | `==` on fragments, and printing or translating one | Every such call runs one, and all are proved to end. A program that says `must terminate` can use them, if its atoms' own `==` and printing end. |
 
 ## What's proved
 

@@ -10,7 +10,7 @@ cd "$project"
 cp "$package/package.stet" .
 
 stet add "$package" local/scopesets > notice 2>&1 || { cat notice; exit 1; }
-told='has 1 call of `panic`, 1 unproved guard that could panic and 2 loops that may not terminate'
+told='has 1 call of `panic`, 1 unproved guard that could panic and 3 loops that may not terminate'
 if ! grep -qF "$told" notice; then
   echo "README.md no longer explains what an importer is told:"
   cat notice
@@ -22,7 +22,7 @@ mkdir src
 cat > src/main.stet <<'END'
 must terminate
 
-import local/scopesets { Change, Identifier, MarkSource, NameTable, Syntax }
+import local/scopesets { Change, Export, Identifier, MarkSource, Module, NameTable, Syntax }
 
 fn main() {
   var marks = MarkSource.new(), names = NameTable<Text>.new()
@@ -34,6 +34,12 @@ fn main() {
 
   // Outside the package, these can only be compared while they say `is Equal`.
   Console.print("{marks.fresh() == marks.fresh()} {Change.add_all(x.marks) == Change.nothing()}")
+
+  var macros = NameTable<Syntax<Text>>.new(), imported = NameTable<Syntax<Text>>.new()
+  macros.bind(x, fragment)
+  module = Module.seal("lib", marks, macros, [Export { public_name: "x", reference: x }])
+  module.import_all(edit marks, edit imported, x.marks, (form, to) => to.fragment(form))
+  Console.print("{imported.size()}")
 }
 END
 stet release

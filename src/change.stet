@@ -67,6 +67,41 @@ pub fn Change.applied_to(self, set: MarkSet) -> MarkSet {
   set.difference(@cleared).symmetric_difference(@flipped)
 }
 
+// The changes that are waiting around one place in a fragment, combined from the inside out. A walk
+// edits it in place, since `then` would copy all the outer marks at each level.
+internal type NestedChanges { cleared: Set<Mark>, flipped: Set<Mark> }
+
+internal fn NestedChanges.new() -> NestedChanges {
+  NestedChanges { cleared: Set(), flipped: Set() }
+}
+
+// Adds a change that's made before the others, and returns the part of it that they don't clear.
+// To leave it again, pass that part to `toggle`.
+internal fn NestedChanges.enter(edit self, inner: Change) -> Change {
+  part = Change { cleared: @uncleared(inner.cleared), flipped: @uncleared(inner.flipped) }
+  @toggle(part)
+  part
+}
+
+internal fn NestedChanges.toggle(edit self, part: Change) {
+  toggle_all(edit @cleared, part.cleared)
+  toggle_all(edit @flipped, part.flipped)
+}
+
+internal fn NestedChanges.applied_to(self, set: MarkSet) -> MarkSet {
+  @uncleared(set).symmetric_difference(MarkSet.of(@flipped.keys()))
+}
+
+fn NestedChanges.uncleared(self, set: MarkSet) -> MarkSet {
+  MarkSet.of(set.list().filter(mark => not @cleared.has(mark)))
+}
+
+fn toggle_all(edit held: Set<Mark>, set: MarkSet) {
+  for mark in set.list() {
+    if not held.swap_remove(mark) { held.add(mark) }
+  }
+}
+
 // Applying a combined change is the same as applying its two halves in turn.
 pub proof fn combined_is_in_turn(set: MarkSet, first: Change, next: Change) {
   claim first.then(next).applied_to(set) == next.applied_to(first.applied_to(set))

@@ -222,12 +222,8 @@ fn Module.new_members(
   var arrivals = List<(Text, LoadedModule)>()
   for (name, member) in @members {
     if table.loaded_modules.has(name) { continue }
-    arrivals.push(
-      (
-        name,
-        LoadedModule { outline: member.outline, own_marks: member.own_marks.then(translation) },
-      )
-    )
+    own_marks = member.own_marks.then(translation)
+    arrivals.push((name, LoadedModule { ..member, own_marks }))
   }
 
   arrivals

@@ -1,6 +1,8 @@
 // Fragments of syntax, which are marked lazily.
 
-import ./change { Change, combined_is_in_turn, same_effect_is_equal, then_is_associative }
+import ./change {
+  Change, NestedChanges, combined_is_in_turn, same_effect_is_equal, then_is_associative,
+}
 import ./identifier { Identifier }
 import ./marks { Mark, MarkSet }
 
@@ -184,30 +186,37 @@ internal fn Syntax.map_marks<Atom: Owned + Copy, E>(
   // `siblings` are the finished parts of the innermost open group. The last part to be finished is
   // the whole fragment.
   var tasks: List<Task<Atom>> = [:open(self)], siblings = List<Syntax<Atom>>(), finished = self
+  var changes = NestedChanges.new()
   while tasks.pop() is some(task) {
     decreases tasks.sum(next => next.max_steps())
 
     spec waiting = tasks.sum(next => next.max_steps())
-    finished = match take task {
-      :close(origin, outer_siblings) =>
-        Syntax.new(:group(replace(edit siblings, outer_siblings)), origin)
-      :open(part) => match part.open() {
-        :identifier(found) => Syntax.new(
-          :identifier(Identifier { ..found, marks: new_marks(found.marks) }),
-          part.origin,
-        )
-        :atom(atom) => Syntax.new(:atom(atom), part.origin)
-        :group(children) => {
-          tasks.push(:close(part.origin, replace(edit siblings, [])))
-          for index, child in reverse children {
-            invariant tasks.sum(next => next.max_steps())
-              <= waiting + 1 + 2 * children[index..].sum(pushed => pushed.part_count())
+    match take task {
+      :close(origin, entered, outer_siblings) => {
+        finished = Syntax.new(:group(replace(edit siblings, outer_siblings)), origin)
+        changes.toggle(entered)
+      }
+      :open(part) => {
+        entered = changes.enter(part.pending)
+        shape: Shape<Atom> = match part.shape {
+          :identifier(found) =>
+            :identifier(Identifier { ..found, marks: new_marks(changes.applied_to(found.marks)) })
+          :atom(atom) => :atom(atom)
+          :group(children) => {
+            tasks.push(:close(part.origin, entered, replace(edit siblings, [])))
+            for index, child in reverse children {
+              invariant tasks.sum(next => next.max_steps())
+                <= waiting + 1 + 2 * children[index..].sum(pushed => pushed.part_count())
 
-            tasks.push(:open(child))
+              tasks.push(:open(child))
+            }
+
+            continue
           }
-
-          continue
         }
+
+        finished = Syntax.new(shape, part.origin)
+        changes.toggle(entered)
       }
     }
 
@@ -217,8 +226,9 @@ internal fn Syntax.map_marks<Atom: Owned + Copy, E>(
   finished
 }
 
-// To close a group takes its origin, and the finished parts that come before it in its own parent.
-type Task<Atom: Owned + Copy> = open(Syntax<Atom>) | close(Int?, List<Syntax<Atom>>)
+// To close a group takes its origin, the change to leave, and the finished parts that come before
+// it in its own parent.
+type Task<Atom: Owned + Copy> = open(Syntax<Atom>) | close(Int?, Change, List<Syntax<Atom>>)
 
 spec fn Task.max_steps(self) -> Int {
   if self is :open(part) { 2 * part.part_count() } else { 1 }

@@ -157,6 +157,23 @@ fn a_large_module(count: Size, depth: Size) {
   }
 }
 
+fn a_template_marked_at_every_level(depth: Size) {
+  var marks = MarkSource.new(), names = NameTable<Syntax<Int>>.new()
+  reference = Identifier("x").add(marks.fresh())
+  var template = buried(reference, 0)
+  for _ in 0..depth {
+    template = Syntax<Int>.new(:group([template])).add(marks.fresh())
+  }
+
+  names.bind(reference, template)
+
+  module = Module.seal("deep", marks, names, [Export { public_name: "y", reference }])
+  module.import_all(edit marks, edit names, MarkSet.new(), (form, to) => to.fragment(form))
+
+  // Opening every level would take far longer than the import, so this only checks the counts.
+  check(names.size() == 3 and "{marks.fresh()}" == "#{2 * depth + 3}")
+}
+
 fn one_module_imported_in_many_scopes(count: Size, scope_count: Size) {
   var marks = MarkSource.new(), names = NameTable<Syntax<Int>>.new()
   module = wide_module(count, 0)
@@ -219,6 +236,10 @@ fn main() {
   timed(
     "100 imports from as large a module",
     () => one_module_imported_in_many_scopes(100_000, 100),
+  )
+  timed(
+    "a template with a mark at each of 100,000 levels",
+    () => a_template_marked_at_every_level(100_000),
   )
   timed("40 modules that each import the last two", () => a_ladder_of_modules(40))
   timed("400 such modules", () => a_ladder_of_modules(400))

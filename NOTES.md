@@ -35,6 +35,7 @@
 - Importing reports a namesake first, then a missing built-in, then a fault in loading, and then the first export that's unknown or already bound.
 - Of several bindings with one kind of fault, the first by name and then by marks is reported. Values are converted in that order too.
 - Namesakes are the same module if they have the same number of marks, bindings, aliases, built-ins and loaded modules, and the same exports, with the same references, in the same order. A module that has loaded a namesake of itself can't be imported.
+- The marks that a failed import used up are the importer's own.
 - An export is bound as an alias of its translated winner, as that is at the time of the import.
 - An alias that an import makes of a built-in goes on meaning that built-in when its table is sealed, and so does an alias of it. Each later importer's stands in, even if the built-in was itself an alias on the way.
 - A module that's loaded through another arrives with the values that it has in that one's table.

@@ -125,13 +125,15 @@ There are three limits. A module holds one table, so it can't span namespaces or
 
 Marking a fragment takes the same time whatever its size, but grows with the marks that are waiting on it. A removal waits too, so adding and then removing each of 100,000 marks takes 7 s, where two flips leave nothing behind. Opening a group copies the waiting marks for each child that has some of its own.
 
-Comparing or printing a fragment visits every part, and a shared part each time that it appears. So a fragment that's been doubled 60 times is cheap to make, and too large for either.
+Comparing, printing or translating a fragment visits every part, and a shared part each time that it appears. So a fragment that's been doubled 60 times is cheap to make, and too large for any of those. A translated one no longer shares its parts, so one that's been doubled 20 times takes 0.6 s and 330 MB to import.
 
 Each binding is filed under its newest mark, and under a second one too if many share that. `resolve` only reads those that are filed under marks which the reference has. So a million bindings of one name are made and resolved in about a second, whether each has its own newest mark, they're all in one newer block, or they're 1,000 uses in each of 1,000 blocks. Bindings that their newest mark and one other don't tell apart are read one by one, so those 1,000 blocks take about 10 s if one newer scope is around them all. Listing rivals grows with the square of the candidates. 10,000 take 0.1 s if each has one mark, and over a second if they have 21 or 22. Rivals and near misses are sorted only when there's no winner. A million near misses, bound in no order, are made and listed in a little over a second.
 
 A set is a sorted array, so nesting is what costs: 10,000 scopes inside one another take 0.6 s and 400 MB, which grow with the square of the depth. If they all bind the same name, 1,000 take 0.3 s, which grows with the cube. If each has eight or more bindings of it, one lookup 10,000 deep takes over a second.
 
-The demo stops an everyday runaway in about 0.1 s, or in 0.4 s and 340 MB if it's a template that doubles, 40 times over. Its limit counts steps, and a step costs more with more scopes, more parameters or longer names. Inside 400 scopes, a doubling template reaches the limit in about a second and 2.3 GB, and a runaway that uses a name which they all bind takes 23 s. One that keeps defining a macro with 300 parameters takes 7 s and 1.6 GB.
+A module with 100,000 bindings, marks and exports, and a template 100,000 groups deep, is sealed and imported in under a second. A module holds a copy of all that its table had loaded, so a chain of them grows with the square of its length: 40 that each import the last two are built and imported in 2 ms, and 400 in 0.4 s. An import never copies the importer's table, but it reads the whole module, even one that's loaded already. That's 20 ms a time for the large one. Keep a module in a `Frozen` if you copy it often.
+
+The demo isn't for untrusted programs. It stops an everyday runaway in about 0.1 s, or in 0.4 s and 340 MB if it's a template that doubles, 40 times over. Its limit counts steps, and a step costs more with more scopes, more parameters or longer names. Inside 400 scopes, a doubling template reaches the limit in about a second and 2.3 GB, and a runaway that uses a name which they all bind takes 23 s. One that keeps defining a macro with 300 parameters takes 7 s and 1.6 GB.
 
 ## Panics and loops
 
@@ -148,15 +150,24 @@ The demo stops an everyday runaway in about 0.1 s, or in 0.4 s and 340 MB if it'
 - A lookup returns a binding exactly when it's a candidate whose marks include those of every other. So a name never finds a binding that has a mark which it lacks.
 - If there are candidates and none wins, the lookup is ambiguous, and its rivals are just the candidates that no other includes, once each and in order of their marks.
 - If there's no candidate, every binding of the name is a near miss, with exactly the marks that the reference lacks. Each is listed once, those that lack the fewest come first, and ties are in order of their marks.
-- Two tables that hold the same bindings give a lookup the same whole answer, whatever the order of binding.
+- Two tables that hold the same bindings, with the same originals, give a lookup the same whole answer, whatever the order of binding.
 - Adding, removing or flipping a mark changes that mark and nothing else. Flipping it twice restores an identifier or a fragment.
 - Marking a fragment and then opening it gives the same answer as opening it and marking each part, whatever marks were already waiting (proved.stet). Marking keeps its origin.
 - Two fragments are `==` exactly when they have the same structure, atoms, names, marks and origins, wherever their marks are waiting.
-- `bind` and `rebind` store their value and leave every other binding alone. `bind` fails only on a duplicate, and then changes nothing. A table's `size` grows by one with each new binding.
+- `bind` and `rebind` store their value and leave every other binding alone, except that a rebound original's aliases give the new value. A rebound alias becomes its own original. `bind` fails only on a duplicate, and then changes nothing. A table's `size` grows by one with each new binding.
+- `alias` fails only on a missing target or a duplicate, and then changes nothing. Otherwise the alias has its target's original, and no other binding changes. An original is never an alias, and a lookup gives the winner's original and that one's current value.
+- `means_same` is true exactly when the winners have one original, or both references are unbound with one name. It fails exactly when one is ambiguous, and names the first that is.
+- Sealing succeeds exactly when the public names differ, each export has a winner, and no binding that was made or replaced there has marks that are all from loaded modules. The table's record of what was loaded is only tested. The public names keep their order.
+- A failed import leaves the table as it was. No import changes the value or the original of a binding that was there.
+- Every binding that an import adds has a fresh mark, or is an alias under the marks that you gave. So a name with only the marks that you had before reaches what was added only through an alias.
+- If `import_chosen` succeeds, each choice was an export, and its identifier is bound.
+- Translating a set of marks gives just those marks' translations, and fails exactly when one has none.
 - A source never returns the same mark twice, and each is greater than the last. A set's `newest` is its greatest mark, and `list` gives them oldest first.
 
-The proofs are about calls that return, and are checked for tables and fragments of `Int`. They say nothing of whether your expander puts its marks in the right places, and nothing detects marks from two sources being mixed. It's the compiler that refuses a copied source or a forged mark, which test/misuse.sh checks.
+The proofs are about calls that return, and are checked for tables and fragments of `Int`, and for conversions that have no effects. They say nothing of whether your expander puts its marks in the right places, and nothing detects marks from two sources being mixed. It's the compiler that refuses a copied source or a forged mark, which test/misuse.sh checks.
 
 Of the costs, it's proved that a lookup lists only buckets that exist, and that the bucket chosen for a binding holds fewer than 64 × (n + 1) others if another second mark's holds n. Of the demo, it's proved that no macro has a parameter twice, and that an expansion ends, having opened at most 3,000,000 forms. Just which programs are too large is only tested.
 
-These are only tested: what's printed, the rest of the costs, and the rest of the demo. The tests count the bindings that a lookup reads, and test/large.stet runs the package at the sizes above, checks the answers and prints the times. They also compare lookups, lazy marks, printing and the demo's hygiene and count of steps with plain models. test/importer.sh adds the package to a new project, checks the notice above, and releases a program that uses it.
+Of modules, the rest is only tested: that a translated name has the matching winner, that a module is loaded once and a binding has one original by every route, which binding an export stands for, when an import fails and with which fault, and what translating a fragment gives.
+
+These are only tested too: what's printed, the rest of the costs, and the rest of the demo. The tests count the bindings that a lookup reads, and test/large.stet runs the package at the sizes above, checks the answers and prints the times. They also compare lookups, aliases, modules, translation, lazy marks, printing and the demo's hygiene and count of steps with plain models. test/importer.sh adds the package to a new project, checks the notice above, and releases a program that uses it.

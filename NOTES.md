@@ -1,7 +1,7 @@
 # Notes
 
 ## Open questions
-- **Should an alias with no marks be a built-in?** It is one, like any binding with no marks. So if a module imports `x` under no marks, its own importers have to bind `x{}`, and theirs stands in for it, even as an export.
+- **Should a binding that an imported module needs be removable?** The ticket lets any binding go, built-ins and imported aliases too. But without a binding that loading made, or one of a loaded module's built-ins, that module's names would lose their winners or be captured, which breaks rule 10. So just those are refused, with `if{} is needed by an imported module`. The aliases that an import binds for its exports can be removed.
 
 ## What must always hold
 1. A name never resolves to a binding that has a mark which it lacks. So a template's temporary never captures a name that its user wrote, if all their marks come from one source.
@@ -12,12 +12,14 @@
 6. Making a binding never loses or changes another one. An alias has no value of its own, so it gives its original's current one.
 7. A source of marks never hands out the same mark twice.
 8. The demo ends on every program, with its expansion or an error.
-9. A lookup's whole answer, with its order and its message, depends only on the reference and on what's bound, and never on the order of binding. Nor does the fault that sealing or importing reports depend on that order.
+9. A lookup's whole answer, with its order and its message, depends only on the reference and on what's bound, and never on the order of binding. Nor does the fault that sealing, importing or removing reports depend on that order.
 10. A name that had a winner in its module has the matching winner once translated, whatever the importer binds under its own marks.
 11. A name with only the importer's own marks reaches a module's bindings only through an alias.
 12. However many routes and renamings bring a binding into a table, it has one original there.
 13. A failed import leaves the table as it was, though it may use up marks.
 14. Nothing that's done after sealing changes a module.
+15. After a removal, every lookup gives the same whole answer as in a table that holds just the remaining bindings.
+16. A refused removal leaves the table as it was.
 
 ## Other rules
 - A near miss is any binding of the name that has a mark which the reference lacks. Near misses are reported only when there's no candidate.
@@ -31,6 +33,10 @@
 - The package limits nothing. The sizes and slow cases in README.md's Costs are accepted, and so is the cost of printing or comparing huge syntax. Keep that section true.
 - An alias's target is given by exact name and marks. A missing target is reported before a duplicate.
 - Rebinding an alias makes it ordinary, and returns the value that it gave until then.
+- An alias with no marks is a built-in, like any binding with no marks.
+- A removal goes by exact name and marks, and returns the value that the binding gave until then. Removing an alias changes no other binding.
+- Removing reports what isn't bound first, then an original that still has aliases, and then a binding that an imported module needs.
+- A module needs every binding that loading it made, aliases too, and every built-in that it was sealed with, even if nothing refers to it. Rebinding one doesn't free it, and nor does removing the module's exports.
 - Sealing reports a repeated public name first, then the first export with no winner, and then a binding that belongs to another module.
 - Importing reports a namesake first, then a missing built-in, then a fault in loading, and then the first export that's unknown or already bound.
 - Of several bindings with one kind of fault, the first by name and then by marks is reported. Values are converted in that order too.

@@ -9,7 +9,19 @@ import ./marks { Mark, MarkSet }
 // a block, so all but the first few are filed under a pair of it and another. A reference has every
 // mark of its candidates, so it only needs the buckets of its own marks.
 type Label = unmarked | newest(Mark) | pair(Mark, Mark)
-type Buckets = Map<Label, List<MarkSet>>
+type Buckets = Map<Label, Bucket>
+
+type Bucket {
+  sets: Set<MarkSet> = Set(),
+
+  // For a newest mark, how many pairs have it first. While any do, its bucket has to stay, even if
+  // removals have emptied it, since lookups only reach those pairs through it.
+  pair_count: Int = 0,
+}
+
+fn Bucket.is_empty(self) -> Bool { @sets.is_empty() and @pair_count == 0 }
+
+const no_sets: Set<MarkSet> = Set()
 
 // How many sets go under a newest mark alone. Reading so few is cheaper than looking for pairs.
 const few = 8
@@ -21,18 +33,18 @@ const max_skew = 64
 pub type Binders { by_name: Map<Text, Buckets> }
   claim every _, buckets in @by_name { can_find_all(buckets) }
 
-  // No set is filed twice, in one bucket or in two.
+  // No set is filed twice.
   claim every _, buckets in @by_name {
-    every label, sets in buckets {
-      sets.all_distinct(set => set) and every other_label, others in buckets {
-        label == other_label or every set in sets { not others.has(set) }
+    every label, filed in buckets {
+      every other_label, others in buckets {
+        label == other_label or every set in filed.sets { not others.sets.has(set) }
       }
     }
   }
 
 spec fn can_find_all(buckets: Buckets) -> Bool {
-  every label, sets in buckets {
-    every set in sets { leads_to(buckets, set, label) }
+  every label, filed in buckets {
+    every set in filed.sets { leads_to(buckets, set, label) }
   }
 }
 
@@ -42,12 +54,18 @@ spec fn leads_to(buckets: Buckets, set: MarkSet, label: Label) -> Bool {
   match label {
     :unmarked => true
     :newest(mark) => set.has(mark)
-    :pair(mark, other) =>
-      set.has(mark) and set.has(other) and bucket(buckets, :newest(mark)).size >= few
+    :pair(mark, other) => set.has(mark)
+      and set.has(other)
+      and buckets.get(:newest(mark)) is some(head)
+      and head.pair_count > 0
   }
 }
 
-fn bucket(buckets: Buckets, label: Label) -> [MarkSet] { buckets.get(label) else return [] }
+fn bucket(buckets: Buckets, label: Label) -> read Set<MarkSet> {
+  from buckets
+
+  (buckets.get(label) else return no_sets).sets
+}
 
 pub spec fn Binders.has(self, name: Text, set: MarkSet) -> Bool {
   @by_name.get(name) is some(buckets) and any label: Label { bucket(buckets, label).has(set) }
@@ -68,7 +86,37 @@ pub fn Binders.add(edit self, binder: Identifier) {
 
   edit buckets = @by_name.get_or_insert(binder.name, Map())
   label = label_for(buckets, binder.marks)
-  buckets.get_or_insert(label, []).push(binder.marks)
+  edit sets = buckets.get_or_insert(label, Bucket {}).sets
+  sets.add(binder.marks)
+  if label is :pair(newest, _) and sets.size == 1 {
+    buckets.get_or_insert(:newest(newest), Bucket {}).pair_count += 1
+  }
+}
+
+// Removes a binder, if it's here. Whatever that empties is dropped, or a table that's in use for
+// long would fill up with buckets, and `all_named` would read them all.
+pub fn Binders.remove(edit self, binder: Identifier) {
+  edit buckets = @by_name.get(binder.name) else return
+  label = label_of(buckets, binder.marks)
+  edit home = buckets.get(label) else return
+  home.sets.swap_remove(binder.marks)
+  if not home.is_empty() { return }
+
+  buckets.swap_remove(label)
+  if label is :pair(newest, _) and edit buckets.get(:newest(newest)) is some(head) {
+    head.pair_count -= 1
+    if head.is_empty() { buckets.swap_remove(:newest(newest)) }
+  }
+
+  if buckets.is_empty() { @by_name.swap_remove(binder.name) }
+}
+
+// Returns the label that a set is filed under, if it's filed at all.
+fn label_of(buckets: Buckets, set: MarkSet) -> Label {
+  newest = set.newest() else return :unmarked
+  if bucket(buckets, :newest(newest)).has(set) { return :newest(newest) }
+  pairs_in_use(buckets, newest, set).first_where(label => bucket(buckets, label).has(set))
+    else :newest(newest)
 }
 
 // Chooses the bucket for a new set.
@@ -92,12 +140,8 @@ fn label_for(buckets: Buckets, set: MarkSet) -> Label {
   neighbors = bucket(buckets, :newest(newest))
   if neighbors.size < few { return :newest(newest) }
 
-  prove every own: Mark {
-    if bucket(buckets, :pair(newest, own)).first() is some(filed) { filed.has(own) }
-  }
-
   // A mark that a neighbor has too is likely to be an outer scope's, which most references have.
-  unshared = set.list().filter(mark => not neighbors[few - 1].has(mark))
+  unshared = set.list().filter(mark => not neighbors.key_at(few - 1).has(mark))
   preferred = emptiest_pair(buckets, newest, unshared)
   crowding = bucket(buckets, preferred).size / max_skew
   if crowding == 0 { return preferred }
@@ -113,8 +157,8 @@ fn emptiest_pair(buckets: Buckets, newest: Mark, others: [Mark]) -> Label {
 }
 
 spec fn is_unused(buckets: Buckets, mark: Mark) -> Bool {
-  every _, sets in buckets {
-    every set in sets { not set.has(mark) }
+  every _, filed in buckets {
+    every set in filed.sets { not set.has(mark) }
   }
 }
 
@@ -141,9 +185,9 @@ fn labels_to_read(buckets: Buckets, held: MarkSet) -> List<Label> {
 
     invariant labels.all_distinct(label => label)
 
-    sets = buckets.get(:newest(mark)) else continue
+    head = buckets.get(:newest(mark)) else continue
     labels.push(:newest(mark))
-    if sets.size >= few { labels.append(pairs_in_use(buckets, mark, held)) }
+    if head.pair_count > 0 { labels.append(pairs_in_use(buckets, mark, held)) }
   }
 
   labels
@@ -183,7 +227,8 @@ pub fn Binders.candidates(self, reference: Identifier) -> List<MarkSet> {
 
     invariant found.all_distinct(set => set)
 
-    found.append(bucket(buckets, label).filter(set => reference.marks.includes(set)))
+    found.append(bucket(buckets, label)
+      .filter_map(set => if reference.marks.includes(set) { set } else { none }))
   }
 
   found
@@ -196,14 +241,14 @@ pub fn Binders.all_named(self, name: Text) -> List<MarkSet> {
 
   buckets = @by_name.get(name) else return []
   var found = List<MarkSet>()
-  for _, sets in buckets {
+  for _, filed in buckets {
     invariant every set: MarkSet {
       found.has(set) == any done: Label { not _rest.has(done) and bucket(buckets, done).has(set) }
     }
 
     invariant found.all_distinct(set => set)
 
-    found.extend(sets)
+    found.append(filed.sets.keys())
   }
 
   found

@@ -1,3 +1,4 @@
+import random
 import ./helpers { Few, id, mark, set }
 
 test "a binder isn't a candidate just because the reference has its newest mark" {
@@ -35,6 +36,46 @@ test "crowded buckets find what a scan does, whatever the order of binding" {
     expected = sets.filter(marks => held.includes(marks))
     expect Set.of(found) == Set.of(expected) and found.size == expected.size
   }
+}
+
+test "crowded buckets find what a scan does as sets come and go" (seed: u32) {
+  // They share their newest mark, so most are filed under pairs.
+  all = List.filled_by(32, i => set([1, 2, 3, 4, 5].filter(n => ((i >> (n - 1)) & 1) == 1) + [6]))
+  var rng = random.new(seed), binders = Binders.new(), filed = Set<MarkSet>()
+  for is_adding in [true, false, true, false] {
+    for _ in 0..rng.below(60) {
+      marks = all[rng.below(all.size)]
+      if not is_adding {
+        filed.swap_remove(marks)
+        binders.remove(Identifier { name: "x", marks })
+      } else if filed.add(marks) {
+        binders.add(Identifier { name: "x", marks })
+      }
+    }
+
+    expect Set.of(binders.all_named("x")) == filed and binders.all_named("x").size == filed.size
+    for held in all {
+      found = binders.candidates(Identifier { name: "x", marks: held })
+      expected = filed.filter(marks => held.includes(marks))
+      expect Set.of(found) == expected and found.size == expected.size
+    }
+  }
+
+  for marks in filed { binders.remove(Identifier { name: "x", marks }) }
+  expect binders.by_name.is_empty()
+}
+
+test "a block's later bindings are still found once its first few are removed" {
+  var binders = Binders.new()
+  binders.add(id("x", []))
+  for use in 1..=20 { binders.add(id("x", [use, 21])) }
+  for use in 1..=20 {
+    expect binders.candidates(id("x", [use, 21])) == [set([]), set([use, 21])]
+    binders.remove(id("x", [use, 21]))
+    expect binders.candidates(id("x", [use, 21])) == [set([])]
+  }
+
+  expect binders.by_name["x"].keys() == [Label.unmarked]
 }
 
 // Binds x under each set, and returns how many sets a lookup of each has to read. Unlike a time,

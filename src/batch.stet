@@ -97,6 +97,7 @@ internal fn NameTable.add_all(edit self, batch: Batch<Value>) {
         == if is_done { batch.aliases.get(other) } else { (old @aliases).get(other) }
     }
 
+    @alias_index.add(alias.original, binder)
     @aliases[binder] = alias
     @binders.add(binder)
   }

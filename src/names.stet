@@ -2,6 +2,7 @@
 
 part batch
 
+import ./alias_index { AliasIndex }
 import ./binders { Binders }
 import ./identifier { Identifier }
 import ./loaded { LoadedModule }
@@ -13,6 +14,7 @@ pub type NameTable<Value: Owned + Copy> {
   values: Map<Identifier, Value>,
   aliases: Map<Identifier, Alias>,
   binders: Binders,
+  alias_index: AliasIndex,
 
   // The modules that it has loaded, directly or through others, by name.
   internal loaded_modules: Map<Text, LoadedModule> = Map(),
@@ -170,7 +172,7 @@ pub fn NameTable.new() -> NameTable<Value> {
   claim every binder: Identifier { result.get(binder) is none }
   claim result.size() == 0
 
-  NameTable { values: Map(), aliases: Map(), binders: Binders.new() }
+  NameTable { values: Map(), aliases: Map(), binders: Binders.new(), alias_index: AliasIndex.new() }
 }
 
 // The number of bindings, including aliases.
@@ -241,6 +243,7 @@ pub fn NameTable.alias(edit self, binder: Identifier, target: Identifier)
 
   alias = @alias_of(target) else fail NotBound { binder: target }
   if @get(binder) is not none { fail AlreadyBound { binder } }
+  @alias_index.add(alias.original, binder)
   @aliases[binder] = alias
   @binders.add(binder)
 }
@@ -263,6 +266,7 @@ pub fn NameTable.rebind(edit self, binder: Identifier, take value: Value) -> Val
   if not @loaded_binders.is_empty() { @loaded_binders.swap_remove(binder) }
   replaced = @values.put(binder, value)
   if not @aliases.is_empty() and @aliases.swap_remove(binder) is some(alias) {
+    @alias_index.remove(alias.original, binder)
     return @values.get(alias.original)
   }
 

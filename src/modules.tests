@@ -418,3 +418,35 @@ test "an exported built-in has one original, even by a route where it was an ali
   program.use(second, [1])
   expect program.table.original(id("when", [1])) == id("if", [])
 }
+
+test "an export's alias can be removed, and imported again without loading" {
+  var unit = Unit(1), user = Unit(1)
+  unit.bind("or", [1], 7)
+  module = unit.seal("lib", [("or", id("or", [1]))])
+  user.use(module, [1])
+  expect user.table.remove(id("or", [1])) == number(7)
+  :unbound(unbound) = user.table.lookup(id("or", [1])) else panic("its alias is gone")
+  expect "{unbound}" == `or{#1} is unbound: or{#2} also needs {#2}`
+
+  user.use(module, [1])
+  expect user.mark_count() == 2 and user.conversions == 1
+  expect user.table.original(id("or", [1])) == id("or", [2])
+
+  _ = user.table.remove(id("or", [1]))
+  user.bind("or", [1], 8)
+  expect user.table.size() == 2
+}
+
+test "a removal changes what's sealed afterward, and not what was sealed before" {
+  var unit = Unit(1), first = Unit(1), second = Unit(1)
+  unit.bind("a", [1])
+  unit.bind("b", [1])
+  exports: List<(Str, Identifier)> = [("a", id("a", [1])), ("b", id("b", [1]))]
+  module = unit.seal("m", exports)
+  _ = unit.table.remove(id("b", [1]))
+  expect unit.seal_fault(exports) == `b{#1} is unbound`
+
+  first.use(module, [1])
+  second.use(unit.seal("m", exports[..1]), [1])
+  expect first.table.size() == 4 and second.table.size() == 2
+}

@@ -59,6 +59,13 @@ NotBound is Shown {
   fn text(self) -> Text { "{@binder} is not bound" }
 }
 
+// The binder can't be removed. `alias` is the first of its aliases, by name and then by marks.
+pub data StillAliased { binder: Identifier, alias: Identifier }
+
+StillAliased is Shown {
+  fn text(self) -> Text { "{@binder} still has the alias {@alias}" }
+}
+
 // How many bindings a message names. A macro that's used 10,000 times binds its `tmp` as often.
 const max_named = 5
 
@@ -272,6 +279,18 @@ pub fn NameTable.rebind(edit self, binder: Identifier, take value: Value) -> Val
 
   if replaced is none { @binders.add(binder) }
   replaced
+}
+
+// Removes what's bound under exactly this name and these marks, and returns the value that it gave.
+// An original has to outlast its aliases.
+pub fn NameTable.remove(edit self, binder: Identifier) -> Value fails NotBound | StillAliased {
+  value = copy (@get(binder) else fail NotBound { binder })
+  if @alias_index.first(binder) is some(alias) { fail StillAliased { binder, alias } }
+
+  @values.swap_remove(binder)
+  if @aliases.swap_remove(binder) is some(alias) { @alias_index.remove(alias.original, binder) }
+  @binders.remove(binder)
+  value
 }
 
 // Returns the binding that wins, with a copy of its value, or none if there's no candidate.

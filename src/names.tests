@@ -135,19 +135,17 @@ test "any message names the first five bindings at most, and counts the rest" (c
 }
 
 type Name = x | y
-type Action = bind | rebind | alias(Few)
+type Action = bind | rebind | alias(Few) | remove(Few)
 
-// An alias holds the position of its original.
-type Content = value(Int) | alias(Int)
+type Content = value(Int) | alias(Identifier)
 data Entry { name: Name, marks: Set<Int>, content: Content }
 
 fn Entry.binding(self, entries: [Entry]) -> Binding<Int> {
   match @content {
     :value(value) => Binding { binder: @binder(), value }
-    :alias(at) => Binding {
-      ..entries[at].binding(entries),
-      binder: @binder(),
-      alias_of: entries[at].binder(),
+    :alias(original) => {
+      entry = entries.first_where(other => other.binder() == original) else panic("it dangles")
+      Binding { ..entry.binding(entries), binder: @binder(), alias_of: original }
     }
   }
 }
@@ -187,6 +185,27 @@ fn expect_as_in_spec(names: NameTable<Int>, entries: [Entry], name: Name, held: 
 fn Entry.binder(self) -> Identifier { id(@name.name, @marks.keys()) }
 fn Entry.oldest_first(self) -> List<Int> { @marks.keys().sorted() }
 
+fn expect_removal_as_in_ticket(
+  edit names: NameTable<Int>,
+  edit entries: List<Entry>,
+  binder: Identifier,
+) {
+  before = copy names
+  aliases = entries.filter(entry => entry.content == :alias(binder))
+  first_alias = aliases.min_by(entry => (entry.name.name, entry.oldest_first()))
+  match (entries.find_where(entry => entry.binder() == binder), first_alias?.binder()) {
+    (none, _) => expect names.remove(binder) fails NotBound { binder }
+    (some(_), some(alias)) => expect names.remove(binder) fails StillAliased { binder, alias }
+    (some(at), none) => {
+      expect names.remove(binder) == entries[at].binding(entries).value
+      _ = entries.remove(at)
+      return
+    }
+  }
+
+  expect names == before
+}
+
 test "every reference gets the answer that the spec gives" (
   steps: List<(Action, Name, List<Few>)>,
 ) {
@@ -208,14 +227,27 @@ test "every reference gets the answer that the spec gives" (
       }
       (:rebind, none) => expect names.rebind(entry.binder(), value) is none
       (:alias(back), _) => {
-        at = entries.size - back
-        target = entries.get(at) else continue
-        entry.content = if target.content is :alias(_) { target.content } else { :alias(at) }
+        target = entries.get(entries.size - back) else continue
+        entry.content = if target.content is :alias(_) {
+          target.content
+        } else {
+          :alias(target.binder())
+        }
+
         if earlier is none {
           names.alias(entry.binder(), target.binder())
         } else {
           expect names.alias(entry.binder(), target.binder()) fails AlreadyBound { .. }
         }
+      }
+      (:remove(back), _) => {
+        // A drawn binder is seldom bound, so this tries a recent one too.
+        expect_removal_as_in_ticket(edit names, edit entries, entry.binder())
+        if entries.get(entries.size - back)?.binder() is some(recent) {
+          expect_removal_as_in_ticket(edit names, edit entries, recent)
+        }
+
+        continue
       }
     }
 
@@ -316,4 +348,73 @@ test "comparing an ambiguous reference fails, the first one's first" {
   expect names.means_same(id("q", []), reference) fails ambiguous
   expect names.means_same(reference, reference) fails ambiguous
   expect names.means_same(reference, id("y", [1, 2, 3])) fails ambiguous
+}
+
+// Returns a refused removal's message, and checks that it left the table as it was.
+fn refusal(edit names: NameTable<Int>, binder: Identifier) -> Text {
+  before = copy names
+  _ = names.remove(binder) catch fault {
+    expect names == before
+    return "{fault}"
+  }
+
+  panic("it was removed")
+}
+
+test "removing a binding uncovers the outer one, and frees its identifier" {
+  var names = NameTable<Int>.new()
+  names.bind(id("x", []), 1)
+  names.bind(id("x", [1]), 2)
+  names.bind(id("x", [1, 2]), 3)
+  reference = id("x", [1, 2, 3])
+  expect refusal(edit names, reference) == `x{#1, #2, #3} is not bound`
+
+  expect names.remove(id("x", [1, 2])) == 3
+  expect names.resolve(reference)?.binder == id("x", [1])
+  expect names.remove(id("x", [1])) == 2
+  expect names.resolve(reference)?.binder == id("x", [])
+  expect names.remove(id("x", [])) == 1
+  expect names.size() == 0 and message(names, [1, 2, 3]) == `x{#1, #2, #3} is unbound`
+  expect refusal(edit names, id("x", [])) == `x{} is not bound`
+
+  names.bind(id("x", [1]), 4)
+  expect names.lookup(reference) == :found(Binding { binder: id("x", [1]), value: 4 })
+}
+
+test "a removed binding is no rival and no near miss" {
+  var names = table_of([[1], [2], [3]])
+  _ = names.remove(id("x", [2]))
+  expect message(names, [1, 2, 3]) == `x{#1, #2, #3} is ambiguous: it could be x{#1} or x{#3}`
+  expect message(names, [2]) == `x{#2} is unbound: x{#1} also needs {#1}; x{#3} also needs {#3}`
+
+  _ = names.remove(id("x", [1]))
+  expect names.resolve(id("x", [1, 2, 3]))?.binder == id("x", [3])
+}
+
+test "an original can't be removed until its aliases are removed or rebound" {
+  var names = NameTable<Int>.new()
+  (x, z, y9, y10) = (id("x", [1]), id("z", [2]), id("y", [9]), id("y", [10]))
+  names.bind(x, 10)
+  names.alias(z, x)
+  names.alias(y10, z)
+  names.alias(y9, z)
+  expect refusal(edit names, x) == `x{#1} still has the alias y{#9}`
+  expect names.size() == 4
+
+  expect names.remove(z) == 10
+  expect names.resolve(y9) == Binding { binder: y9, value: 10, alias_of: x }
+  _ = names.remove(y9)
+  expect refusal(edit names, x) == `x{#1} still has the alias y{#10}`
+
+  _ = names.rebind(y10, 11)
+  expect names.remove(x) == 10
+  expect names.size() == 1 and names.resolve(y10) == Binding { binder: y10, value: 11 }
+}
+
+test "a rebound original keeps its aliases, and a table that's emptied keeps nothing" {
+  var names = three_names()
+  _ = names.rebind(id("x", [1]), 11)
+  expect refusal(edit names, id("x", [1])) == `x{#1} still has the alias y{#2}`
+  for binder in [id("y", [2]), id("z", [3]), id("x", [1])] { expect names.remove(binder) == 11 }
+  expect names == NameTable<Int>.new()
 }

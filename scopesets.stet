@@ -30,6 +30,7 @@ pub type Binding<Value: Owned + Copy> = names.Binding<Value>
 pub type AlreadyBound = names.AlreadyBound
 pub type NotBound = names.NotBound
 pub type StillAliased = names.StillAliased
+pub type StillNeeded = names.StillNeeded
 pub type Ambiguous = names.Ambiguous
 pub type Lookup<Value: Owned + Copy> = names.Lookup<Value>
 pub type Unbound = names.Unbound

@@ -87,6 +87,8 @@ pub fn Module.import_chosen<Value: Owned + Copy, E>(
 
   table.add_all(batch)
   table.loaded_binders.extend(loaded_binders)
+  table.needed_binders.extend(loaded_binders)
+  table.needed_binders.extend(@built_ins)
   for (name, arrival) in take arrivals { table.loaded_modules[name] = arrival }
 }
 

@@ -450,3 +450,71 @@ test "a removal changes what's sealed afterward, and not what was sealed before"
   second.use(unit.seal("m", exports[..1]), [1])
   expect first.table.size() == 4 and second.table.size() == 2
 }
+
+// Returns a refused removal's message, and checks that it left the table as it was.
+fn Unit.removal_fault(edit self, binder: Identifier) -> Text {
+  before = copy @table
+  _ = @table.remove(binder) catch fault {
+    expect @table == before
+    return "{fault}"
+  }
+
+  panic("it was removed")
+}
+
+test "a module's private name can't be removed, or the importer's would capture it" {
+  var user = importer()
+  user.bind("tmp", [], 103)
+  user.use(lib(), [1])
+  if each(false, true) { _ = user.table.rebind(id("tmp", [3]), number(9)) }
+  expect user.removal_fault(id("tmp", [3])) == `tmp{#3} is needed by an imported module`
+  expect user.table.resolve(id("tmp", [3, 5]))?.binder == id("tmp", [3])
+}
+
+test "a loaded original's aliases are reported first, and it stays once they're gone" {
+  var user = user_of_base(1)
+  expect user.removal_fault(id("x", [2])) == `x{#2} still has the alias x{#1}`
+  _ = user.table.remove(id("x", [1]))
+  expect user.removal_fault(id("x", [2])) == `x{#2} is needed by an imported module`
+}
+
+test "an alias that's one of a module's own bindings stays too" {
+  var program = Unit(1)
+  program.use(module_a(), [1])
+  expect program.removal_fault(id("x", [2])) == `x{#2} is needed by an imported module`
+  expect program.table.remove(id("x", [1])) == number(0)
+}
+
+test "a built-in can be removed unless a loaded module has it" {
+  var middle = importer(), user = Unit(1)
+  middle.use(lib(), [1])
+  user.bind("branch", [1])
+  if each(false, true) {
+    user.table.alias(id("if", []), id("branch", [1]))
+  } else {
+    user.bind("if", [])
+  }
+
+  user.bind("unless", [], 5)
+  user.use(each(lib(), middle.seal("middle", [])), [1])
+  expect user.removal_fault(id("if", [])) == `if{} is needed by an imported module`
+  expect user.table.remove(id("unless", [])) == number(5)
+}
+
+test "a failed import needs nothing, and a removed built-in is no longer asked for" {
+  var user = importer(), unit = lib_unit()
+  expect user.import_fault(lib(), [1], [("tmp", "tmp")]) == "lib does not export tmp"
+  expect user.table.remove(id("if", [])) == number(101)
+  expect user.import_fault(lib(), [1]) == `if{} is not bound`
+
+  _ = unit.table.remove(id("if", []))
+  expect user.use(unit.seal("lib", []), [1]) succeeds
+}
+
+test "removing a binding that belongs to another module lets the table be sealed" {
+  var a = user_of_base(1)
+  a.bind("y", [2])
+  expect a.seal_fault([]) == `y{#2} belongs to another module`
+  _ = a.table.remove(id("y", [2]))
+  expect a.seal("a", []) succeeds
+}

@@ -6,7 +6,7 @@ import ./helpers { id, mark, set }
 import ./identifier { Identifier }
 import ./marks { MarkSource }
 import ./modules { Choice, Export, ForeignBinding, Module }
-import ./names { AlreadyBound, NameTable }
+import ./names { AlreadyBound, NameTable, StillAliased, StillNeeded }
 
 data PlainMark { maker: Int, number: Int }
 data PlainName { name: Text, marks: List<PlainMark> }
@@ -15,7 +15,13 @@ data PlainName { name: Text, marks: List<PlainMark> }
 data Entry { original: PlainName, value: PlainName?, is_loaded: Bool = false }
 
 // A mark's position gives the number that the real table knows it by.
-data Model { marks: List<PlainMark> = [], entries: Map<PlainName, Entry> = Map() }
+data Model {
+  marks: List<PlainMark> = [],
+  entries: Map<PlainName, Entry> = Map(),
+
+  // All that's bound in the modules that it has imported.
+  imported: Set<PlainName> = Set(),
+}
 
 fn Model.numbers(self, held: [PlainMark]) -> List<Int> {
   held.map(plain => 1 + (@marks.find(plain) else panic("the model has the mark")))
@@ -72,11 +78,27 @@ fn Unit.alias(edit self, binder: PlainName, target: PlainName) {
   @table.alias(@model.real(binder), @model.real(target))
 }
 
+fn Unit.remove(edit self, binder: PlainName) {
+  real = @model.real(binder)
+  aliases = @model.entries.keys()
+    .filter(other => other != binder and @model.entries[other].original == binder)
+  if aliases.min_by(alias => (alias.name, @model.numbers(alias.marks).sorted())) is some(first) {
+    alias = @model.real(first)
+    expect @table.remove(real) fails StillAliased { binder: real, alias }
+  } else if @model.imported.has(binder) {
+    expect @table.remove(real) fails StillNeeded { binder: real }
+  } else {
+    expect @table.remove(real) succeeds
+    @model.entries.swap_remove(binder)
+  }
+}
+
 // Imports one export as the binder.
 fn Unit.use(edit self, library: Library, chosen: Int, binder: PlainName) {
   var next = copy @model, expected_conversions = 0, conversions = 0
   for plain in library.model.marks { next.marks.push_unique(plain) }
   for arrival, entry in library.model.entries {
+    next.imported.add(arrival)
     if next.entries.has(arrival) { continue }
     next.entries[arrival] = Entry { ..entry, is_loaded: true }
     if entry.value is not none { expected_conversions += 1 }
@@ -151,6 +173,13 @@ test "modules that import one another agree with a plain model" (seed: u32) {
       }
 
       unit.expect_as_modeled()
+      if rng.below(3) == 0 {
+        unit.remove(copy unit.model.entries.key_at(rng.below(unit.model.entries.size)))
+        unit.expect_as_modeled()
+
+        // The imports that follow need the built-in.
+        if not unit.model.entries.has(built_in) { unit.rebind(built_in, binder) }
+      }
     }
 
     model = unit.model

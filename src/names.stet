@@ -21,6 +21,10 @@ pub type NameTable<Value: Owned + Copy> {
 
   // The binders that loading made, and that haven't been rebound since.
   internal loaded_binders: Set<Identifier> = Set(),
+
+  // What the loaded modules' names resolve to: their built-ins, and every binder that loading made,
+  // even if it's been rebound since.
+  internal needed_binders: Set<Identifier> = Set(),
 }
   claim every binder: Identifier {
     (@values.has(binder) or @aliases.has(binder)) == @binders.has(binder.name, binder.marks)
@@ -64,6 +68,13 @@ pub data StillAliased { binder: Identifier, alias: Identifier }
 
 StillAliased is Shown {
   fn text(self) -> Text { "{@binder} still has the alias {@alias}" }
+}
+
+// Without the binder, an imported module's names would lose their winner, or find another.
+pub data StillNeeded { binder: Identifier }
+
+StillNeeded is Shown {
+  fn text(self) -> Text { "{@binder} is needed by an imported module" }
 }
 
 // How many bindings a message names. A macro that's used 10,000 times binds its `tmp` as often.
@@ -282,10 +293,12 @@ pub fn NameTable.rebind(edit self, binder: Identifier, take value: Value) -> Val
 }
 
 // Removes what's bound under exactly this name and these marks, and returns the value that it gave.
-// An original has to outlast its aliases.
-pub fn NameTable.remove(edit self, binder: Identifier) -> Value fails NotBound | StillAliased {
+// An original has to outlast its aliases, and what an imported module needs has to stay.
+pub fn NameTable.remove(edit self, binder: Identifier) -> Value
+    fails NotBound | StillAliased | StillNeeded {
   value = copy (@get(binder) else fail NotBound { binder })
   if @alias_index.first(binder) is some(alias) { fail StillAliased { binder, alias } }
+  if @needed_binders.has(binder) { fail StillNeeded { binder } }
 
   @values.swap_remove(binder)
   if @aliases.swap_remove(binder) is some(alias) { @alias_index.remove(alias.original, binder) }

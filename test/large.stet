@@ -2,7 +2,9 @@
 // only printed.
 
 import random
-import scopesets { Choice, Export, Identifier, MarkSet, MarkSource, Module, NameTable, Syntax }
+import scopesets {
+  Choice, Export, Identifier, MarkSet, MarkSource, Module, NameTable, StillAliased, Syntax,
+}
 
 fn check(holds: Bool) {
   if not holds { panic("wrong answer") }
@@ -211,6 +213,83 @@ fn a_ladder_of_modules(count: Size) {
   check("{marks.fresh()}" == "#{count + 1}")
 }
 
+// Each binding has a mark of its own, and a newer one that they all share.
+fn one_name_removed_from_a_block(count: Size) {
+  var marks = MarkSource.new(), names = NameTable<Int>.new(), rng = random.new(1)
+  temporaries = List.filled_by(count, _ => Identifier("tmp").add(marks.fresh()))
+  block = marks.fresh()
+  binders = temporaries.map(tmp => tmp.add(block))
+  for value, binder in binders { names.bind(binder, value) }
+
+  half = count / 2
+  for value in 0..half { check(names.remove(binders[value]) == value) }
+  for value, binder in binders {
+    winner = names.resolve(binder)
+    check(if value < half { winner is none } else { winner?.binder == binder })
+  }
+
+  var rest = List.filled_by(count - half, i => half + i)
+  rng.shuffle(edit rest)
+  for value in rest { check(names.remove(binders[value]) == value) }
+  check(names.size() == 0)
+}
+
+// These sets are all made of the same few marks, so thousands of them share each bucket.
+fn every_subset_removed(mark_count: Size) {
+  var marks = MarkSource.new()
+  var names = NameTable<Int>.new()
+  var binders: List<Identifier> = [Identifier("x")]
+  for _ in 0..mark_count {
+    mark = marks.fresh()
+    binders += binders.map(binder => binder.add(mark))
+  }
+
+  for value, binder in binders { names.bind(binder, value) }
+  for value, binder in reverse binders { check(names.remove(binder) == value) }
+  check(names.size() == 0)
+}
+
+// Returns the alias that keeps an original from being removed.
+fn obstacle(edit names: NameTable<Int>, original: Identifier) -> Identifier {
+  _ = names.remove(original) catch StillAliased(refusal) { return refusal.alias }
+  panic("it was removed")
+}
+
+fn aliased_bindings_removed(count: Size) {
+  var marks = MarkSource.new(), names = NameTable<Int>.new()
+  pairs = List.filled_by(count, _ => {
+    mark = marks.fresh()
+    (Identifier("x").add(mark), Identifier("y").add(mark))
+  })
+
+  for value, (original, alias) in pairs {
+    names.bind(original, value)
+    names.alias(alias, original)
+  }
+
+  for value, (original, alias) in pairs {
+    check(obstacle(edit names, original) == alias)
+    check(names.remove(alias) == value and names.remove(original) == value)
+  }
+
+  check(names.size() == 0)
+}
+
+// The first few are found by asking, and each refusal reads all that are left.
+fn many_aliases_of_one_removed(count: Size, asked_count: Size) {
+  var marks = MarkSource.new(), names = NameTable<Int>.new()
+  original = Identifier("x")
+  aliases = List.filled_by(count, _ => Identifier("y").add(marks.fresh()))
+  names.bind(original, 7)
+  for alias in aliases { names.alias(alias, original) }
+  for at, alias in aliases {
+    if at < asked_count { check(obstacle(edit names, original) == alias) }
+    check(names.remove(alias) == 7)
+  }
+
+  check(names.remove(original) == 7 and names.size() == 0)
+}
+
 fn timed<E>(title: Str, run: fn() fails E) {
   start = Clock.monotonic()
   run()
@@ -243,4 +322,15 @@ fn main() {
   )
   timed("40 modules that each import the last two", () => a_ladder_of_modules(40))
   timed("400 such modules", () => a_ladder_of_modules(400))
+  timed("200,000 bindings in one block, removed", () => one_name_removed_from_a_block(200_000))
+  timed("100,000 bindings with an alias each, removed", () => aliased_bindings_removed(100_000))
+  timed("every subset of 18 marks, removed", () => every_subset_removed(18))
+  timed(
+    "1,000,000 aliases of one binding, removed",
+    () => many_aliases_of_one_removed(1_000_000, 1),
+  )
+  timed(
+    "10,000 such aliases, each named by a refusal",
+    () => many_aliases_of_one_removed(10_000, 10_000),
+  )
 }

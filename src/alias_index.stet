@@ -6,6 +6,10 @@ import ./identifier { Identifier }
 // only a refusal needs the first.
 pub type AliasIndex { by_original: Map<Identifier, Set<Identifier>> }
 
+pub spec fn AliasIndex.has(self, original: Identifier, alias: Identifier) -> Bool {
+  @by_original.get(original) is some(aliases) and aliases.has(alias)
+}
+
 pub fn AliasIndex.new() -> AliasIndex { AliasIndex { by_original: Map() } }
 
 pub fn AliasIndex.add(edit self, original: Identifier, alias: Identifier) {
@@ -20,11 +24,22 @@ pub fn AliasIndex.remove(edit self, original: Identifier, alias: Identifier) {
 
 // Returns the original's first alias, by name and then by marks.
 pub fn AliasIndex.first(self, original: Identifier) -> Identifier? {
-  aliases = try @by_original.get(original)
-  var first = 0
-  for at in 1..aliases.size {
-    if aliases.key_at(at).precedes(aliases.key_at(first)) { first = at }
+  claim if result is some(first) { @has(original, first) }
+  claim every alias: Identifier {
+    if @has(original, alias) { result is some(first) and not alias.precedes(first) }
   }
 
-  if aliases.is_empty() { none } else { aliases.key_at(first) }
+  var first: Identifier? = none
+  aliases = try @by_original.get(original)
+  for alias in aliases {
+    invariant if first is some(least) { aliases.has(least) }
+    invariant every done in aliases {
+      _rest.has(done) or (first is some(least) and not done.precedes(least))
+    }
+
+    if first is some(earlier) and not alias.precedes(earlier) { continue }
+    first = alias
+  }
+
+  first
 }

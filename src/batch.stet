@@ -10,7 +10,11 @@ internal type Batch<Value: Owned + Copy> {
 
 internal fn Batch.new() -> Batch<Value> { Batch { values: Map(), aliases: Map() } }
 
-internal fn Batch.binders(self) -> List<Identifier> { @values.keys() + @aliases.keys() }
+internal fn Batch.binders(self) -> List<Identifier> {
+  claim every binder: Identifier { result.has(binder) == @has(binder) }
+
+  @values.keys() + @aliases.keys()
+}
 
 internal spec fn Batch.has(self, binder: Identifier) -> Bool {
   @values.has(binder) or @aliases.has(binder)
@@ -91,6 +95,7 @@ internal fn NameTable.add_all(edit self, batch: Batch<Value>) {
       (@values.has(other) or @aliases.has(other)) == @binders.has(other.name, other.marks)
     }
 
+    invariant indexes_aliases(@alias_index, @aliases)
     invariant every other: Identifier {
       is_done = batch.aliases.has(other) and not _rest.has(other)
       @aliases.get(other)

@@ -32,32 +32,52 @@ const max_skew = 64
 
 pub type Binders { by_name: Map<Text, Buckets> }
   claim every _, buckets in @by_name { can_find_all(buckets) }
+  claim every _, buckets in @by_name { files_none_twice(buckets) }
+  claim every _, buckets in @by_name { counts_pairs(buckets) }
 
-  // No set is filed twice.
-  claim every _, buckets in @by_name {
-    every label, filed in buckets {
-      every other_label, others in buckets {
-        label == other_label or every set in filed.sets { not others.sets.has(set) }
-      }
-    }
-  }
+spec fn holds(buckets: Buckets, label: Label, set: MarkSet) -> Bool {
+  buckets.get(label) is some(filed) and filed.sets.has(set)
+}
 
 spec fn can_find_all(buckets: Buckets) -> Bool {
-  every label, filed in buckets {
-    every set in filed.sets { leads_to(buckets, set, label) }
+  every label: Label {
+    every set: MarkSet {
+      if holds(buckets, label, set) { may_file(set, label) }
+    }
   }
 }
 
-// Whether a binder with these marks may be filed under the label, and so whether a reference with
-// them has to look there.
-spec fn leads_to(buckets: Buckets, set: MarkSet, label: Label) -> Bool {
+spec fn files_none_twice(buckets: Buckets) -> Bool {
+  every label: Label {
+    every other: Label {
+      every set: MarkSet {
+        if holds(buckets, label, set) and holds(buckets, other, set) { label == other }
+      }
+    }
+  }
+}
+
+spec fn may_file(set: MarkSet, label: Label) -> Bool {
+  match label {
+    :unmarked => set.newest() is none
+    :newest(mark) => set.newest() == mark
+    :pair(mark, other) => set.newest() == mark and set.has(other)
+  }
+}
+
+spec fn counts_pairs(buckets: Buckets) -> Bool {
+  every mark: Mark {
+    (buckets.get(:newest(mark))?.pair_count else 0)
+      == buckets.count((label, _) => label is :pair(first, _) and first == mark)
+  }
+}
+
+// Whether a reference with these marks has to look under the label.
+spec fn leads_to(set: MarkSet, label: Label) -> Bool {
   match label {
     :unmarked => true
     :newest(mark) => set.has(mark)
-    :pair(mark, other) => set.has(mark)
-      and set.has(other)
-      and buckets.get(:newest(mark)) is some(head)
-      and head.pair_count > 0
+    :pair(mark, other) => set.has(mark) and set.has(other)
   }
 }
 
@@ -68,7 +88,7 @@ fn bucket(buckets: Buckets, label: Label) -> read Set<MarkSet> {
 }
 
 pub spec fn Binders.has(self, name: Text, set: MarkSet) -> Bool {
-  @by_name.get(name) is some(buckets) and any label: Label { bucket(buckets, label).has(set) }
+  @by_name.get(name) is some(buckets) and any label: Label { holds(buckets, label, set) }
 }
 
 pub fn Binders.new() -> Binders {
@@ -86,20 +106,49 @@ pub fn Binders.add(edit self, binder: Identifier) {
 
   edit buckets = @by_name.get_or_insert(binder.name, Map())
   label = label_for(buckets, binder.marks)
-  edit sets = buckets.get_or_insert(label, Bucket {}).sets
-  sets.add(binder.marks)
-  if label is :pair(newest, _) and sets.size == 1 {
-    buckets.get_or_insert(:newest(newest), Bucket {}).pair_count += 1
-  }
+  file(edit buckets, label, binder.marks)
 }
 
 // Removes a binder, if it's here. Whatever that empties is dropped, or a table that's in use for
 // long would fill up with buckets, and `all_named` would read them all.
 pub fn Binders.remove(edit self, binder: Identifier) {
+  claim every other: Identifier {
+    @has(other.name, other.marks) == (other != binder and (old self).has(other.name, other.marks))
+  }
+
   edit buckets = @by_name.get(binder.name) else return
   label = label_of(buckets, binder.marks)
+  unfile(edit buckets, label, binder.marks)
+  if buckets.is_empty() { @by_name.swap_remove(binder.name) }
+}
+
+fn file(edit buckets: Buckets, label: Label, set: MarkSet) {
+  proved require counts_pairs(buckets)
+  claim counts_pairs(buckets)
+  claim every at: Label {
+    every other: MarkSet {
+      holds(buckets, at, other) == ((at == label and other == set) or holds(old buckets, at, other))
+    }
+  }
+
+  if label is :pair(newest, _) and not buckets.has(label) {
+    buckets.get_or_insert(:newest(newest), Bucket {}).pair_count += 1
+  }
+
+  buckets.get_or_insert(label, Bucket {}).sets.add(set)
+}
+
+fn unfile(edit buckets: Buckets, label: Label, set: MarkSet) {
+  proved require counts_pairs(buckets)
+  claim counts_pairs(buckets)
+  claim every at: Label {
+    every other: MarkSet {
+      holds(buckets, at, other) == ((at != label or other != set) and holds(old buckets, at, other))
+    }
+  }
+
   edit home = buckets.get(label) else return
-  home.sets.swap_remove(binder.marks)
+  home.sets.swap_remove(set)
   if not home.is_empty() { return }
 
   buckets.swap_remove(label)
@@ -107,12 +156,13 @@ pub fn Binders.remove(edit self, binder: Identifier) {
     head.pair_count -= 1
     if head.is_empty() { buckets.swap_remove(:newest(newest)) }
   }
-
-  if buckets.is_empty() { @by_name.swap_remove(binder.name) }
 }
 
 // Returns the label that a set is filed under, if it's filed at all.
 fn label_of(buckets: Buckets, set: MarkSet) -> Label {
+  proved require can_find_all(buckets)
+  claim if any label: Label { holds(buckets, label, set) } { holds(buckets, result, set) }
+
   newest = set.newest() else return :unmarked
   if bucket(buckets, :newest(newest)).has(set) { return :newest(newest) }
   pairs_in_use(buckets, newest, set).first_where(label => bucket(buckets, label).has(set))
@@ -122,7 +172,7 @@ fn label_of(buckets: Buckets, set: MarkSet) -> Label {
 // Chooses the bucket for a new set.
 fn label_for(buckets: Buckets, set: MarkSet) -> Label {
   proved require can_find_all(buckets)
-  claim leads_to(buckets, set, result)
+  claim may_file(set, result)
 
   // A set with a mark of its own never joins a crowd, however old that mark is.
   claim every own: Mark {
@@ -140,8 +190,16 @@ fn label_for(buckets: Buckets, set: MarkSet) -> Label {
   neighbors = bucket(buckets, :newest(newest))
   if neighbors.size < few { return :newest(newest) }
 
+  prove every own: Mark {
+    if bucket(buckets, :pair(newest, own)).size > 0 {
+      holds(buckets, :pair(newest, own), bucket(buckets, :pair(newest, own)).key_at(0))
+    }
+  }
+
   // A mark that a neighbor has too is likely to be an outer scope's, which most references have.
-  unshared = set.list().filter(mark => not neighbors.key_at(few - 1).has(mark))
+  neighbor = neighbors.key_at(few - 1)
+  prove holds(buckets, :newest(newest), neighbor)
+  unshared = set.list().filter(mark => not neighbor.has(mark))
   preferred = emptiest_pair(buckets, newest, unshared)
   crowding = bucket(buckets, preferred).size / max_skew
   if crowding == 0 { return preferred }
@@ -153,20 +211,30 @@ fn label_for(buckets: Buckets, set: MarkSet) -> Label {
 
 // With no others to choose from, the newest mark is paired with itself.
 fn emptiest_pair(buckets: Buckets, newest: Mark, others: [Mark]) -> Label {
+  claim result is :pair(first, second)
+    and first == newest
+    and (others.has(second) or (others.is_empty() and second == newest))
+  claim every mark in others {
+    bucket(buckets, result).size <= bucket(buckets, :pair(newest, mark)).size
+  }
+
   :pair(newest, others.min_by(mark => bucket(buckets, :pair(newest, mark)).size) else newest)
 }
 
 spec fn is_unused(buckets: Buckets, mark: Mark) -> Bool {
-  every _, filed in buckets {
-    every set in filed.sets { not set.has(mark) }
+  every label: Label {
+    every set: MarkSet {
+      if holds(buckets, label, set) { not set.has(mark) }
+    }
   }
 }
 
 // Returns the labels of the buckets that a reference with these marks has to read. It only lists
 // those that exist, since a deep reference has far more pairs of marks than the table has buckets.
 fn labels_to_read(buckets: Buckets, held: MarkSet) -> List<Label> {
+  proved require counts_pairs(buckets)
   claim every label: Label {
-    result.has(label) == (buckets.has(label) and leads_to(buckets, held, label))
+    result.has(label) == (buckets.has(label) and leads_to(held, label))
   }
 
   claim result.all_distinct(label => label)
@@ -177,7 +245,7 @@ fn labels_to_read(buckets: Buckets, held: MarkSet) -> List<Label> {
   for at, mark in marks {
     invariant every label: Label {
       labels.has(label)
-        == (buckets.has(label) and leads_to(buckets, held, label) and match label {
+        == (buckets.has(label) and leads_to(held, label) and match label {
           :unmarked => true
           :newest(first) | :pair(first, _) => marks[..at].has(first)
         })
@@ -222,7 +290,7 @@ pub fn Binders.candidates(self, reference: Identifier) -> List<MarkSet> {
     invariant every set: MarkSet {
       found.has(set)
         == (reference.marks.includes(set)
-          and any done in labels[..at] { bucket(buckets, done).has(set) })
+          and any done in labels[..at] { holds(buckets, done, set) })
     }
 
     invariant found.all_distinct(set => set)
@@ -243,12 +311,21 @@ pub fn Binders.all_named(self, name: Text) -> List<MarkSet> {
   var found = List<MarkSet>()
   for _, filed in buckets {
     invariant every set: MarkSet {
-      found.has(set) == any done: Label { not _rest.has(done) and bucket(buckets, done).has(set) }
+      found.has(set) == any done: Label { not _rest.has(done) and holds(buckets, done, set) }
     }
 
     invariant found.all_distinct(set => set)
 
-    found.append(filed.sets.keys())
+    spec before = found
+    for set in filed.sets {
+      invariant every other: MarkSet {
+        found.has(other) == (before.has(other) or (filed.sets.has(other) and not _rest.has(other)))
+      }
+
+      invariant found.all_distinct(other => other)
+
+      found.push(set)
+    }
   }
 
   found

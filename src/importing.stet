@@ -73,6 +73,14 @@ pub fn Module.import_chosen<Value: Owned + Copy, E>(
     }
   }
 
+  // None of its built-ins, and nothing that it loaded, can be removed afterward.
+  claim if succeeds {
+    every binder: Identifier {
+      is_new = (old table).get(binder) is none and table.get(binder) is not none
+      if @built_ins.has(binder) or (is_new and binder.marks != under) { table.is_needed(binder) }
+    }
+  }
+
   if @namesakes(table).min() is some(module_name) { fail Namesake { module_name } }
   for binder in @built_ins {
     if table.get(binder) is none { fail NotBound { binder } }
@@ -86,9 +94,13 @@ pub fn Module.import_chosen<Value: Owned + Copy, E>(
   arrivals = @new_members(table, translation)
 
   table.add_all(batch)
+  prove every binder: Identifier {
+    if (old table).get(binder) is none and table.get(binder) is not none { batch.has(binder) }
+  }
+
   table.loaded_binders.extend(loaded_binders)
-  table.needed_binders.extend(loaded_binders)
-  table.needed_binders.extend(@built_ins)
+  table.mark_needed(loaded_binders)
+  table.mark_needed(@built_ins)
   for (name, arrival) in take arrivals { table.loaded_modules[name] = arrival }
 }
 

@@ -24,7 +24,7 @@ pub type NameTable<Value: Owned + Copy> {
 
   // What the loaded modules' names resolve to: their built-ins, and every binder that loading made,
   // even if it's been rebound since.
-  internal needed_binders: Set<Identifier> = Set(),
+  needed_binders: Set<Identifier> = Set(),
 }
   claim every binder: Identifier {
     (@values.has(binder) or @aliases.has(binder)) == @binders.has(binder.name, binder.marks)
@@ -32,6 +32,19 @@ pub type NameTable<Value: Owned + Copy> {
 
   // No alias dangles, and there are no chains or cycles to follow.
   claim every binder, alias in @aliases { @values.has(alias.original) and not @values.has(binder) }
+
+  claim indexes_aliases(@alias_index, @aliases)
+
+  // Only an import changes what's needed.
+  claim every method except [mark_needed] { identical(@needed_binders, old @needed_binders) }
+
+spec fn indexes_aliases(index: AliasIndex, aliases: Map<Identifier, Alias>) -> Bool {
+  every original: Identifier {
+    every binder: Identifier {
+      index.has(original, binder) == (aliases.get(binder)?.original == original)
+    }
+  }
+}
 
 type Alias {
   original: Identifier,
@@ -137,6 +150,17 @@ pub spec fn NameTable.names_original(self, found: Binding<Value>) -> Bool {
   @original(found.binder) == found.original() and found.alias_of != found.binder
 }
 
+pub spec fn NameTable.is_alias_of(self, binder: Identifier, original: Identifier) -> Bool {
+  binder != original and @original(binder) == original
+}
+
+pub spec fn NameTable.has_aliases(self, original: Identifier) -> Bool {
+  any binder: Identifier { @is_alias_of(binder, original) }
+}
+
+// Whether an imported module needs the binding.
+pub spec fn NameTable.is_needed(self, binder: Identifier) -> Bool { @needed_binders.has(binder) }
+
 pub spec fn NameTable.is_unbound(self, reference: Identifier) -> Bool {
   every binder: Identifier { not @is_candidate(binder, reference) }
 }
@@ -187,7 +211,7 @@ spec fn NearMiss.precedes(self, other: NearMiss) -> Bool {
 }
 
 pub fn NameTable.new() -> NameTable<Value> {
-  claim every binder: Identifier { result.get(binder) is none }
+  claim every binder: Identifier { result.get(binder) is none and not result.is_needed(binder) }
   claim result.size() == 0
 
   NameTable { values: Map(), aliases: Map(), binders: Binders.new(), alias_index: AliasIndex.new() }
@@ -296,6 +320,35 @@ pub fn NameTable.rebind(edit self, binder: Identifier, take value: Value) -> Val
 // An original has to outlast its aliases, and what an imported module needs has to stay.
 pub fn NameTable.remove(edit self, binder: Identifier) -> Value
     fails NotBound | StillAliased | StillNeeded {
+  claim succeeds
+    == ((old self).get(binder) is not none
+      and not (old self).has_aliases(binder)
+      and not (old self).is_needed(binder))
+  claim if fails { identical(self, old self) }
+  claim if fails NotBound(refusal) { refusal.binder == binder and @get(binder) is none }
+  claim if fails StillAliased(refusal) {
+    refusal.binder == binder and @is_alias_of(refusal.alias, binder) and every other: Identifier {
+      if @is_alias_of(other, binder) { not other.precedes(refusal.alias) }
+    }
+  }
+
+  claim if fails StillNeeded(refusal) {
+    refusal.binder == binder and @get(binder) is not none and not @has_aliases(binder)
+  }
+
+  claim if succeeds {
+    identical(some(result), (old self).get(binder)) and @get(binder) is none
+  }
+
+  claim if succeeds { @size() == (old self).size() - 1 }
+  claim every other: Identifier {
+    other == binder or identical(@get(other), (old self).get(other))
+  }
+
+  claim every other: Identifier {
+    other == binder or @original(other) == (old self).original(other)
+  }
+
   value = copy (@get(binder) else fail NotBound { binder })
   if @alias_index.first(binder) is some(alias) { fail StillAliased { binder, alias } }
   if @needed_binders.has(binder) { fail StillNeeded { binder } }
@@ -411,6 +464,15 @@ pub fn NameTable.means_same(self, first: Identifier, second: Identifier) -> Bool
     (none, none) => first.name == second.name
     else => false
   }
+}
+
+// Keeps these binders from ever being removed.
+internal fn NameTable.mark_needed(edit self, binders: [Identifier]) {
+  claim every binder: Identifier {
+    @is_needed(binder) == (binders.has(binder) or (old self).is_needed(binder))
+  }
+
+  @needed_binders.extend(binders)
 }
 
 // What a module keeps of a binding.

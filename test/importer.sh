@@ -10,7 +10,7 @@ cd "$project"
 cp "$package/package.stet" .
 
 stet add "$package" local/scopesets > notice 2>&1 || { cat notice; exit 1; }
-told='has 1 call of `panic`, 1 unproved guard that could panic and 3 loops that may not terminate'
+told='has 1 call of `panic`, 3 unproved guards that could panic and 3 loops that may not terminate'
 if ! grep -qF "$told" notice; then
   echo "README.md no longer explains what an importer is told:"
   cat notice
@@ -39,7 +39,7 @@ fn main() {
   macros.bind(x, fragment)
   module = Module.seal("lib", marks, macros, [Export { public_name: "x", reference: x }])
   module.import_all(edit marks, edit imported, x.marks, (form, to) => to.fragment(form))
-  Console.print("{imported.size()}")
+  Console.print("{imported.size()} {imported.remove(x)} {names.remove(x)}")
 }
 END
 stet release

@@ -1,10 +1,9 @@
-// Laws about several calls. Those on fragments together say that marks applied lazily give the same
-// answers as marks applied at once. They're proved for fragments and tables of Ints.
+// Laws about several calls on a fragment. Together they say that marks applied lazily give the same
+// answers as marks applied at once. They're proved for fragments whose atoms are Ints.
 
 import ./src/change { Change }
 import ./src/identifier { Identifier }
 import ./src/marks { Mark }
-import ./src/names { NameTable }
 import ./src/syntax { Shape, Syntax }
 
 // A new fragment opens to just what it was made of.
@@ -63,25 +62,4 @@ pub proof fn flipping_twice_restores(fragment: Syntax<Int>, mark: Mark) {
   claim identical(fragment.flip(mark).flip(mark), fragment)
 
   syntax.flips_cancel(fragment, mark)
-}
-
-// A removal leaves no trace. A lookup gives the same whole answer as it does in `rest`, which is
-// any table that holds just the other bindings.
-pub fn removal_leaves_no_trace(
-  take table: NameTable<Int>,
-  removed: Identifier,
-  rest: NameTable<Int>,
-  reference: Identifier,
-) -> Bool {
-  proved require rest.get(removed) is none
-  proved require every other: Identifier {
-    other == removed
-      or (rest.get(other) == table.get(other) and rest.original(other) == table.original(other))
-  }
-
-  claim if succeeds { result }
-
-  _ = table.remove(removed)
-  proof names.order_of_binding_is_ignored(table, rest, reference)
-  table.lookup(reference) == rest.lookup(reference)
 }

@@ -577,6 +577,27 @@ pub proof fn order_of_binding_is_ignored(
   }
 }
 
+// A removal leaves no trace. A lookup gives the same whole answer as it does in `rest`, which is
+// any table that holds just the other bindings.
+pub fn removal_leaves_no_trace(
+  take table: NameTable<Int>,
+  removed: Identifier,
+  rest: NameTable<Int>,
+  reference: Identifier,
+) -> Bool {
+  proved require rest.get(removed) is none
+  proved require every other: Identifier {
+    other == removed
+      or (rest.get(other) == table.get(other) and rest.original(other) == table.original(other))
+  }
+
+  claim if succeeds { result }
+
+  _ = table.remove(removed)
+  proof order_of_binding_is_ignored(table, rest, reference)
+  table.lookup(reference) == rest.lookup(reference)
+}
+
 // A near miss in one explanation of a reference is in any other.
 proof fn explanations_agree(
   names: NameTable<Int>,

@@ -48,7 +48,7 @@ That's examples/basic.stet. demo/ has a whole hygienic expander to start from, w
 | `Identifier` | A name and a `MarkSet`. `add`, `remove` and `flip` return a changed one. |
 | `Syntax<Atom>` | An immutable fragment: an identifier, an atom of yours or a group, with an optional `origin` for your error messages. `add`, `remove` and `flip` mark all of it lazily. `open()`, `child(i)` and `identifier()` read it. |
 | `Change` | Any run of additions, removals and flips, joined by `then`, to `apply` to an identifier or a fragment. `Change.remove_all(set)` strips several marks at once. |
-| `NameTable<Value>` | `bind` fails on a duplicate, and `rebind` replaces it. `lookup` returns the winner, the rivals or the near misses. `resolve` skips the near misses: it returns the winner or none, and fails on an ambiguity. Use a table for each namespace or phase. |
+| `NameTable<Value>` | `bind` fails on a duplicate, `rebind` replaces it, and `remove` takes a binding out. `lookup` returns the winner, the rivals or the near misses. `resolve` skips the near misses: it returns the winner or none, and fails on an ambiguity. Use a table for each namespace or phase. |
 
 Rivals are in order of their marks. Two bindings' marks are read oldest first, and at the first difference, the one that has the older mark or has run out comes first. So `x{#1}` is before `x{#1, #2}`, and `x{#9}` is before `x{#10}`. Near misses that lack the fewest marks come first, and ties go in that same order, by all of the binding's marks.
 
@@ -61,6 +61,18 @@ A lookup copies the winner's value, so keep a large one in a `Frozen`. A `Syntax
 `names.alias(binder, target)` gives another name to what's bound under exactly `target`, and refuses a missing target or a duplicate. An alias counts and competes like any binding, by its own name and marks. Finding it also gives its `original()`, and that one's current value. An alias of an alias takes that one's original, and any other binding is its own. Rebinding an alias makes it ordinary, and changes no other binding.
 
 `names.means_same(a, b)` says whether two references' winners have one original, or both are unbound and have one name. It fails on an ambiguity, `a`'s first.
+
+## Removing
+
+`names.remove(binder)` removes what's bound under exactly that name and those marks, and returns the value that it gave until then. The binding no longer wins, competes or counts as a near miss, and its identifier can be bound again. That goes for built-ins too, and for aliases, whether you made them or an import bound them for its exports. Removing an alias changes no other binding, not even an alias that was made of it.
+
+A refused removal leaves the table as it was, and reports the first of these that applies.
+
+| Failure | Message | When |
+|-|-|-|
+| `NotBound` | `x{#1} is not bound` | Nothing is bound under exactly that identifier. |
+| `StillAliased` | `x{#1} still has the alias y{#2}` | It's an original that has aliases. The first is named, by name and then by marks. Remove or rebind them all first. |
+| `StillNeeded` | `if{} is needed by an imported module` | It's one of a loaded module's own bindings or built-ins. Without it, that module's names would be unbound, or captured by yours. |
 
 ## Modules
 
@@ -117,6 +129,7 @@ That's examples/modules.stet.
 - **The first import loads the module.** Each of its marks becomes a fresh one of yours, oldest first, and all its bindings arrive under those, private ones too. Your *own* marks are those that no loading made. A table loads a module once, whether it's imported directly or through others.
 - **You convert each value that's loaded,** since only you know where it holds marks. The `Translation` has `mark`, `set`, `identifier` and `fragment`, which fail on a mark that the module didn't have. Nothing detects a mark that you leave untranslated. Your own failures are passed on.
 - **Bindings with no marks are built-ins.** They stay behind, yours stand in for them, and a missing one fails the import. That goes for aliases too, so inside a module, import under a mark of its own.
+- **A module stays loaded.** You can remove the aliases of its exports, and import them again. Its own bindings and its built-ins can't be removed.
 - **Modules are known by name.** One that differs from a loaded namesake in anything but values is refused.
 
 There are three limits. A module holds one table, so it can't span namespaces or phases. It lives in memory, and can't be saved. And its values aren't compared, so if two namesakes differ only in those, a table keeps the first one's.
@@ -129,6 +142,8 @@ Comparing, printing or translating a fragment visits every part, and a shared pa
 
 Each binding is filed under its newest mark, and under a second one too if many share that. `resolve` only reads those that are filed under marks which the reference has. So a million bindings of one name are made and resolved in about a second, whether each has its own newest mark, they're all in one newer block, or they're 1,000 uses in each of 1,000 blocks. Bindings that their newest mark and one other don't tell apart are read one by one, so those 1,000 blocks take about 10 s if one newer scope is around them all. Listing rivals grows with the square of the candidates. 10,000 take 0.1 s if each has one mark, and over a second if they have 21 or 22. Rivals and near misses are sorted only when there's no winner. A million near misses, bound in no order, are made and listed in a little over a second.
 
+A removal reads none of the table's other bindings, and drops whatever it empties from the indexes. 200,000 bindings of one name in one block are made, resolved and removed in 0.4 s, and a million aliases of one binding are made and removed in a second. But refusing an original reads all of its own aliases. So if you find each of 10,000 by asking again, that takes 0.4 s, which grows with the square.
+
 A set is a sorted array, so nesting is what costs: 10,000 scopes inside one another take 0.6 s and 400 MB, which grow with the square of the depth. If they all bind the same name, 1,000 take 0.3 s, which grows with the cube. If each has eight or more bindings of it, one lookup 10,000 deep takes over a second.
 
 A module with 100,000 bindings, marks and exports, and a template 100,000 groups deep, is sealed and imported in under a second. A module holds a copy of all that its table had loaded, so a chain of them grows with the square of its length: 40 that each import the last two are built and imported in 2 ms, and 400 in 0.4 s. An import never copies the importer's table, but it reads the whole module, even one that's loaded already. That's 20 ms a time for the large one. Keep a module in a `Frozen` if you copy it often.
@@ -137,12 +152,13 @@ The demo isn't for untrusted programs. It stops an everyday runaway in about 0.1
 
 ## Panics and loops
 
-`stet add` says that the package has "1 call of `panic`, 1 unproved guard that could panic and 3 loops that may not terminate". It counts those without trying the package's claims.
+`stet add` says that the package has "1 call of `panic`, 3 unproved guards that could panic and 3 loops that may not terminate". It counts those without trying the package's claims.
 
 | What | Where | Can a caller meet it? |
 |-|-|-|
 | The call of `panic` | `NameTable.resolve`, if the winner had no value | No. It's proved that `resolve` never panics. |
-| The guard | The counter in `MarkSource.fresh`, which panics sooner than repeat a mark | Only after 2^63 - 1 marks from one source, which is 292 years at a billion a second. |
+| One guard | The counter in `MarkSource.fresh`, which panics sooner than repeat a mark | Only after 2^63 - 1 marks from one source, which is 292 years at a billion a second. |
+| Two more guards | A count of buckets, as a binding is made or removed | No. It's proved to equal the number of buckets that it counts. |
 | The three loops | `==` on fragments, and printing or translating one | Every such call runs one, and all are proved to end. A program that says `must terminate` can use them, if its atoms' own `==` and printing end. |
 
 ## What's proved
@@ -156,6 +172,9 @@ The demo isn't for untrusted programs. It stops an everyday runaway in about 0.1
 - Two fragments are `==` exactly when they have the same structure, atoms, names, marks and origins, wherever their marks are waiting.
 - `bind` and `rebind` store their value and leave every other binding alone, except that a rebound original's aliases give the new value. A rebound alias becomes its own original. `bind` fails only on a duplicate, and then changes nothing. A table's `size` grows by one with each new binding.
 - `alias` fails only on a missing target or a duplicate, and then changes nothing. Otherwise the alias has its target's original, and no other binding changes. An original is never an alias, and a lookup gives the winner's original and that one's current value.
+- `remove` succeeds exactly when the identifier is bound, has no aliases, and isn't recorded as needed by a module. It returns the value that the binding gave, the `size` drops by one, and no other binding's value or original changes. Afterward, every lookup gives the same whole answer as in a table that holds just the remaining bindings.
+- A refused removal leaves the table as it was, and reports the first fault that applies. If it names an alias, that's the first of the original's.
+- A new table records nothing as needed, and binding, aliasing and removing never change that record. An import adds the module's built-ins to it, and every new binding that isn't under the marks that you gave. That it adds nothing more is only tested.
 - `means_same` is true exactly when the winners have one original, or both references are unbound with one name. It fails exactly when one is ambiguous, and names the first that is.
 - Sealing succeeds exactly when the public names differ, each export has a winner, and no binding that was made or replaced there has marks that are all from loaded modules. The table's record of what was loaded is only tested. The public names keep their order.
 - A failed import leaves the table as it was. No import changes the value or the original of a binding that was there.
@@ -170,4 +189,4 @@ Of the costs, it's proved that a lookup lists only buckets that exist, and that 
 
 Of modules, the rest is only tested: that a translated name has the matching winner, that a module is loaded once and a binding has one original by every route, which binding an export stands for, when an import fails and with which fault, and what translating a fragment gives.
 
-These are only tested too: what's printed, the rest of the costs, and the rest of the demo. The tests count the bindings that a lookup reads, and test/large.stet runs the package at the sizes above, checks the answers and prints the times. They also compare lookups, aliases, modules, translation, lazy marks, printing and the demo's hygiene and count of steps with plain models. test/importer.sh adds the package to a new project, checks the notice above, and releases a program that uses it.
+These are only tested too: what's printed, the rest of the costs, and the rest of the demo. The tests count the bindings that a lookup reads, and test/large.stet runs the package at the sizes above, checks the answers and prints the times. They also compare lookups, aliases, removals, modules, translation, lazy marks, printing and the demo's hygiene and count of steps with plain models. test/importer.sh adds the package to a new project, checks the notice above, and releases a program that uses it.

@@ -189,4 +189,4 @@ Of the costs, it's proved that a lookup lists only buckets that exist, and that 
 
 Of modules, the rest is only tested: that a translated name has the matching winner, that a module is loaded once and a binding has one original by every route, which binding an export stands for, when an import fails and with which fault, and what translating a fragment gives.
 
-These are only tested too: what's printed, the rest of the costs, and the rest of the demo. The tests count the bindings that a lookup reads, and test/large.stet runs the package at the sizes above, checks the answers and prints the times. They also compare lookups, aliases, removals, modules, translation, lazy marks, printing and the demo's hygiene and count of steps with plain models. test/importer.sh adds the package to a new project, checks the notice above, and releases a program that uses it.
+These are only tested too: what's printed, the rest of the costs, and the rest of the demo. The tests count the bindings that a lookup reads, and test/large.stet runs the package at the sizes above, checks the answers and prints the times. They also compare lookups, aliases, removals, modules, translation, lazy marks, printing and the demo's hygiene and count of steps with plain models. slow/importer.sh adds the package to a new project, checks the notice above, and releases a program that uses it. That can take two minutes, so `stet test --scripts` leaves it out. Run `sh slow/importer.sh` from this folder.

@@ -163,30 +163,55 @@ The demo isn't for untrusted programs. It stops an everyday runaway in about 0.1
 
 ## What's proved
 
+**Lookups**
+
 - A lookup returns a binding exactly when it's a candidate whose marks include those of every other. So a name never finds a binding that has a mark which it lacks.
 - If there are candidates and none wins, the lookup is ambiguous, and its rivals are just the candidates that no other includes, once each and in order of their marks.
 - If there's no candidate, every binding of the name is a near miss, with exactly the marks that the reference lacks. Each is listed once, those that lack the fewest come first, and ties are in order of their marks.
 - Two tables that hold the same bindings, with the same originals, give a lookup the same whole answer, whatever the order of binding.
+- `means_same` is true exactly when the winners have one original, or both references are unbound with one name. It fails exactly when one is ambiguous, and names the first that is.
+
+**Marks and fragments**
+
+- A source never returns the same mark twice, and each is greater than the last. A set's `newest` is its greatest mark, and `list` gives them oldest first.
 - Adding, removing or flipping a mark changes that mark and nothing else. Flipping it twice restores an identifier or a fragment.
 - Marking a fragment and then opening it gives the same answer as opening it and marking each part, whatever marks were already waiting (proved.stet). Marking keeps its origin.
 - Two fragments are `==` exactly when they have the same structure, atoms, names, marks and origins, wherever their marks are waiting.
+
+**Binding and removing**
+
 - `bind` and `rebind` store their value and leave every other binding alone, except that a rebound original's aliases give the new value. A rebound alias becomes its own original. `bind` fails only on a duplicate, and then changes nothing. A table's `size` grows by one with each new binding.
 - `alias` fails only on a missing target or a duplicate, and then changes nothing. Otherwise the alias has its target's original, and no other binding changes. An original is never an alias, and a lookup gives the winner's original and that one's current value.
 - `remove` succeeds exactly when the identifier is bound, has no aliases, and isn't recorded as needed by a module. It returns the value that the binding gave, the `size` drops by one, and no other binding's value or original changes. Afterward, every lookup gives the same whole answer as in a table that holds just the remaining bindings.
-- A refused removal leaves the table as it was, and reports the first fault that applies. If it names an alias, that's the first of the original's.
-- A new table records nothing as needed, and binding, aliasing and removing never change that record. An import adds the module's built-ins to it, and every new binding that isn't under the marks that you gave. That it adds nothing more is only tested.
-- `means_same` is true exactly when the winners have one original, or both references are unbound with one name. It fails exactly when one is ambiguous, and names the first that is.
-- Sealing succeeds exactly when the public names differ, each export has a winner, and no binding that was made or replaced there has marks that are all from loaded modules. The table's record of what was loaded is only tested. The public names keep their order.
+- A refused removal leaves the table as it was, and reports the first fault that applies. If it names an alias, that's one of the original's. That it's the first by name and then by marks is only tested.
+- A new table records nothing as needed, and binding, aliasing and removing never change that record.
+
+**Modules**
+
+- Sealing succeeds exactly when the public names differ, each export has a winner, and no binding that you made or replaced has marks that are all from loaded modules. The public names keep their order.
 - A failed import leaves the table as it was. No import changes the value or the original of a binding that was there.
-- Every binding that an import adds has a fresh mark, or is an alias under the marks that you gave. So a name with only the marks that you had before reaches what was added only through an alias.
+- Every binding that an import adds has a mark that your source hadn't handed out before, or is an alias under the marks that you gave. So a name with only the marks that you had before reaches what was added only through an alias.
+- An import that succeeds records as needed the built-ins that the module lists, and every new binding that isn't under the marks that you gave.
 - If `import_chosen` succeeds, each choice was an export, and its identifier is bound.
 - Translating a set of marks gives just those marks' translations, and fails exactly when one has none.
-- A source never returns the same mark twice, and each is greater than the last. A set's `newest` is its greatest mark, and `list` gives them oldest first.
 
-The proofs are about calls that return, and are checked for tables and fragments of `Int`, and for conversions that have no effects. They say nothing of whether your expander puts its marks in the right places, and nothing detects marks from two sources being mixed. It's the compiler that refuses a copied source or a forged mark, which test/misuse.sh checks.
+**Costs and the demo**
 
-Of the costs, it's proved that a lookup lists only buckets that exist, and that the bucket chosen for a binding holds fewer than 64 × (n + 1) others if another second mark's holds n. Of the demo, it's proved that no macro has a parameter twice, and that an expansion ends, having opened at most 3,000,000 forms. Just which programs are too large is only tested.
+- A lookup only reads *buckets* that exist. A bucket holds a name's bindings that are filed under the same marks (see Costs).
+- A binding that's filed under a second mark never joins far more bindings than it has to. If another of its marks would put it with n others, it joins fewer than 64 × (n + 1).
+- In the demo, no macro has a parameter twice, and every expansion ends, having opened at most 3,000,000 forms.
 
-Of modules, the rest is only tested: that a translated name has the matching winner, that a module is loaded once and a binding has one original by every route, which binding an export stands for, when an import fails and with which fault, and what translating a fragment gives.
+**What isn't proved**
 
-These are only tested too: what's printed, the rest of the costs, and the rest of the demo. The tests count the bindings that a lookup reads, and test/large.stet runs the package at the sizes above, checks the answers and prints the times. They also compare lookups, aliases, removals, modules, translation, lazy marks, printing and the demo's hygiene and count of steps with plain models. slow/importer.sh adds the package to a new project, checks the notice above, and releases a program that uses it. That can take two minutes, so `stet test --scripts` leaves it out. Run `sh slow/importer.sh` from this folder.
+The proofs are about calls that end with an answer or a failure. They're checked for tables and fragments of `Int`, and for conversions that have no effects. They say nothing of whether your expander puts its marks in the right places, and nothing detects marks from two sources being mixed. It's the compiler that refuses a copied source or a forged mark, which test/misuse.sh checks.
+
+The proofs say that an import leaves your bindings alone, but not that it brings the right ones. The rest of what modules do is only tested:
+
+- A sealed module lists all of its table's built-ins, and holds all of its other bindings, which an import loads.
+- `import_all` binds every export, and each export stands for the right binding.
+- A translated name has the matching winner, and translating a fragment changes only its marks.
+- A module is loaded once, and a binding has one original by every route.
+- The table's record of what was loaded, which sealing relies on, is right. An import records nothing more as needed than is said above.
+- An import fails just when it should, and importing and sealing report the right fault.
+
+These are only tested too: what's printed, the rest of the costs, and the rest of the demo, including just which programs are too large. The tests count the bindings that a lookup reads, and test/large.stet runs the package at the sizes above, checks the answers and prints the times. They also compare lookups, aliases, removals, modules, translation, lazy marks, printing and the demo's hygiene and count of steps with plain models. slow/importer.sh adds the package to a new project, checks the notice above, and releases a program that uses it. That can take two minutes, so `stet test --scripts` leaves it out. Run `sh slow/importer.sh` from this folder.

@@ -1,5 +1,5 @@
 // Runs the package on inputs far larger than the other tests' and checks its answers. The times are
-// only printed.
+// printed, and only judged against one another, so a slow machine passes too.
 
 import random
 import scopesets {
@@ -188,14 +188,16 @@ fn one_module_imported_in_many_scopes(count: Size, scope_count: Size) {
   check(names.size() == count + scope_count)
 }
 
-// Each imports the two before it, so the routes to the first grow as the Fibonacci numbers do.
-fn a_ladder_of_modules(count: Size) {
+// Each hands out `mark_count` marks, and imports the `reach` modules before it. Even with two, the
+// routes to the first grow as the Fibonacci numbers do.
+fn ladder(count: Size, mark_count: Size, reach: Size) -> List<Module<Int>> {
   var modules = List<Module<Int>>()
   for index in 0..count {
     var marks = MarkSource.new(), names = NameTable<Int>.new()
     reference = Identifier("x{index}").add(marks.fresh())
+    for _ in 1..mark_count { _ = marks.fresh() }
     names.bind(reference, index)
-    for module in modules.last_items(2) {
+    for module in modules.last_items(reach) {
       module.import_all(edit marks, edit names, reference.marks, (value, _) => value)
     }
 
@@ -203,14 +205,30 @@ fn a_ladder_of_modules(count: Size) {
     modules.push(Module.seal("m{index}", marks, names, exports))
   }
 
+  modules
+}
+
+fn a_ladder_of_modules(count: Size, mark_count: Size, reach: Size, binding_count: Size) {
+  modules = ladder(count, mark_count, reach)
   var marks = MarkSource.new(), names = NameTable<Int>.new(), converted = List<Int>()
-  modules[count - 1].import_all(edit marks, edit names, MarkSet.new(), (value, _) => {
+  top = MarkSet.of([marks.fresh()])
+  modules[count - 1].import_all(edit marks, edit names, top, (value, _) => {
     converted.push(value)
     value
   })
 
   check(converted.sorted() == List.filled_by(count, index => index))
-  check("{marks.fresh()}" == "#{count + 1}")
+  check(names.size() == binding_count and "{marks.fresh()}" == "#{count * mark_count + 2}")
+}
+
+// Both ladders hold the same marks, so five imports each should take about five times as long.
+fn five_imports_against_one() {
+  one = time_of(() => a_ladder_of_modules(400, 100, 1, 800))
+  five = time_of(() => a_ladder_of_modules(400, 100, 5, 2_386))
+  Console.print(
+    "400 modules of 100 marks, importing one or five each: {one.ms()} or {five.ms()} ms"
+  )
+  if five > one * 15 { panic("too slow") }
 }
 
 // Each binding has a mark of its own, and a newer one that they all share.
@@ -290,11 +308,13 @@ fn many_aliases_of_one_removed(count: Size, asked_count: Size) {
   check(names.remove(original) == 7 and names.size() == 0)
 }
 
-fn timed<E>(title: Str, run: fn() fails E) {
+fn time_of<E>(run: fn() fails E) -> Duration {
   start = Clock.monotonic()
   run()
-  Console.print("{title}: {(Clock.monotonic() - start).ms()} ms")
+  Clock.monotonic() - start
 }
+
+fn timed<E>(title: Str, run: fn() fails E) { Console.print("{title}: {time_of(run).ms()} ms") }
 
 fn main() {
   timed("1,000,000 bindings of one name", () => one_name_bound_by_many_macro_uses(1_000_000, 0))
@@ -320,8 +340,10 @@ fn main() {
     "a template with a mark at each of 100,000 levels",
     () => a_template_marked_at_every_level(100_000),
   )
-  timed("40 modules that each import the last two", () => a_ladder_of_modules(40))
-  timed("400 such modules", () => a_ladder_of_modules(400))
+  timed("40 modules that each import the last two", () => a_ladder_of_modules(40, 1, 2, 118))
+  timed("400 such modules", () => a_ladder_of_modules(400, 1, 2, 1_198))
+  timed("200 of 100 marks that each import five", () => a_ladder_of_modules(200, 100, 5, 1_186))
+  five_imports_against_one()
   timed("200,000 bindings in one block, removed", () => one_name_removed_from_a_block(200_000))
   timed("100,000 bindings with an alias each, removed", () => aliased_bindings_removed(100_000))
   timed("every subset of 18 marks, removed", () => every_subset_removed(18))

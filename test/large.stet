@@ -231,6 +231,30 @@ fn five_imports_against_one() {
   if five > one * 15 { panic("too slow") }
 }
 
+// How long it takes to load a module and then import it again, at the best of a few tries.
+fn time_to_import_twice(module: Module<Int>) -> Duration {
+  times = List.filled_by(5, _ => time_of(() => {
+    var marks = MarkSource.new(), names = NameTable<Int>.new()
+    top = MarkSet.of([marks.fresh()])
+    for _ in 0..2 {
+      module.import_all(edit marks, edit names, top, (value, _) => value)
+    }
+  }))
+
+  times.min() else panic("it was tried")
+}
+
+// Each module holds all those before it. An import of one that holds 20 times as many should take
+// about 20 times as long, and not 400.
+fn imports_grow_with_their_module(modules: [Module<Int>]) {
+  small = time_to_import_twice(modules[modules.size / 20 - 1])
+  large = time_to_import_twice(modules[modules.size - 1])
+  if large > small * 100 {
+    Console.print("a module took {small} to import, and one 20 times as large took {large}")
+    panic("too slow")
+  }
+}
+
 // Each binding has a mark of its own, and a newer one that they all share.
 fn one_name_removed_from_a_block(count: Size) {
   var marks = MarkSource.new(), names = NameTable<Int>.new(), rng = random.new(1)
@@ -344,6 +368,13 @@ fn main() {
   timed("400 such modules", () => a_ladder_of_modules(400, 1, 2, 1_198))
   timed("200 of 100 marks that each import five", () => a_ladder_of_modules(200, 100, 5, 1_186))
   five_imports_against_one()
+  for (count, mark_count, reach) in [(1_600, 1, 2), (400, 20, 1), (400, 5, 10)] {
+    timed(
+      "{count} modules of {mark_count.with_noun("mark", "marks")} that each import {reach}",
+      () => imports_grow_with_their_module(ladder(count, mark_count, reach)),
+    )
+  }
+
   timed("200,000 bindings in one block, removed", () => one_name_removed_from_a_block(200_000))
   timed("100,000 bindings with an alias each, removed", () => aliased_bindings_removed(100_000))
   timed("every subset of 18 marks, removed", () => every_subset_removed(18))

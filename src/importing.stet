@@ -86,6 +86,7 @@ pub fn Module.import_chosen<Value: Owned + Copy, E>(
     if table.get(binder) is none { fail NotBound { binder } }
   }
 
+  load = Load { module_name: @name, marks_before: source.issued_count() }
   shared = @shared_marks(table)
   translation = @translation(shared, edit source)
   var batch = @new_bindings(table, shared, translation, convert)
@@ -101,15 +102,25 @@ pub fn Module.import_chosen<Value: Owned + Copy, E>(
   table.loaded_binders.extend(loaded_binders)
   table.mark_needed(loaded_binders)
   table.mark_needed(@built_ins)
+  if not arrivals.is_empty() { table.loads.push(load) }
   for (name, arrival) in take arrivals { table.loaded_modules[name] = arrival }
 }
 
 // Returns the names that would stand for two modules if this one were loaded.
 fn Module.namesakes(self, table: NameTable<Value>) -> List<Text> {
+  // Comparing a member in full reads the marks of all those below it. But if any member differs, so
+  // does one that wasn't built like its namesake, so the rest are only compared once that's found.
+  any_differs = @members.any(((name, member)) => {
+    table.loaded_modules.get(name) is some(there)
+      and not member.was_built_like(there)
+      and member.differs_from(there)
+  })
+
   var taken = List<Text>()
   for (name, member) in @members {
-    differs = table.loaded_modules.get(name) is some(there) and there.outline != member.outline
-    if differs or member.outline.loaded.has(name) { taken.push(name) }
+    differs =
+      any_differs and table.loaded_modules.get(name) is some(there) and member.differs_from(there)
+    if differs or member.loaded.has(name) { taken.push(name) }
   }
 
   taken

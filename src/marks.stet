@@ -32,6 +32,8 @@ pub fn MarkSource.fresh(edit self) -> Mark {
   Mark { number: @issued }
 }
 
+internal fn MarkSource.issued_count(self) -> Int { @issued }
+
 // Returns the marks that it has handed out, oldest first.
 internal fn MarkSource.issued_marks(self) -> List<Mark> {
   var issued = List<Mark>()

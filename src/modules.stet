@@ -3,7 +3,7 @@
 part importing
 
 import ./identifier { Identifier }
-import ./loaded { LoadedModule, Outline }
+import ./loaded { Load, LoadedModule, Outline }
 import ./marks { Mark, MarkSet, MarkSource }
 import ./names { AlreadyBound, Ambiguous, Batch, NameTable, NotBound, Sealed, Unbound }
 import ./translation { ForeignMark, Translation }
@@ -85,14 +85,18 @@ pub fn Module.seal(
     mark_count: issued.size,
     binders: made_here,
     exports: exports.map(item => (item.public_name, item.reference)),
-    loaded: Map.of_pairs(table.loaded_modules.map((other, module) => (other, module.own_marks))),
   }
 
   own = issued.filter(mark => not loaded_marks.has(mark))
-  own_marks = Translation.new(name, Map.of(own, mark => (mark, mark)))
-  var members: List<(Text, LoadedModule)> = [
-    (name, LoadedModule { outline: Frozen.of(outline), own_marks }),
-  ]
+  translations = table.loaded_modules.map((other, module) => (other, module.own_marks))
+  itself = LoadedModule {
+    outline: Frozen.of(outline),
+    loaded: Frozen.of(Map.of_pairs(translations)),
+    loads: Frozen.of(table.loads),
+    own_marks: Translation.new(name, Map.of(own, mark => (mark, mark))),
+  }
+
+  var members: List<(Text, LoadedModule)> = [(name, itself)]
   for other, module in table.loaded_modules { members.push((other, module)) }
   Module { name, marks: issued, built_ins, bindings, winners, members }
 }

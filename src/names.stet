@@ -5,7 +5,7 @@ part batch
 import ./alias_index { AliasIndex }
 import ./binders { Binders }
 import ./identifier { Identifier }
-import ./loaded { LoadedModule }
+import ./loaded { Load, LoadedModule }
 import ./marks { Mark, MarkSet }
 
 // Holds a value for each *binder*, which is the name and the marks that it was bound under.
@@ -18,6 +18,9 @@ pub type NameTable<Value: Owned + Copy> {
 
   // The modules that it has loaded, directly or through others, by name.
   internal loaded_modules: Map<Text, LoadedModule> = Map(),
+
+  // The imports that loaded them, in order.
+  internal loads: List<Load> = [],
 
   // The binders that loading made, and that haven't been rebound since.
   internal loaded_binders: Set<Identifier> = Set(),

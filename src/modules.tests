@@ -1,4 +1,5 @@
 import ./helpers { id, mark, set }
+import ./names { Binding }
 import ./syntax { Syntax }
 
 type Form = Syntax<Int>
@@ -417,6 +418,108 @@ test "an exported built-in has one original, even by a route where it was an ali
   program.use(first, [1])
   program.use(second, [1])
   expect program.table.original(id("when", [1])) == id("if", [])
+}
+
+fn Unit.rebind(edit self, name: Str, numbers: [Int], value: Int) {
+  expect @table.rebind(id(name, numbers), number(value)) is not none
+}
+
+fn Unit.expect_alias(self, binder: Identifier, original: Identifier, value: Int) {
+  expect @table.resolve(binder) == Binding { binder, value: number(value), alias_of: original }
+}
+
+// It has handed out #1, and bound if{}.
+fn unit_with_if() -> Unit {
+  var unit = Unit(1)
+  unit.bind("if", [])
+  unit
+}
+
+// It exports `when`, an alias of if{}.
+fn module_p() -> Module<Form> {
+  var unit = unit_with_if()
+  unit.table.alias(id("when", [1]), id("if", []))
+  unit.seal("p", [("when", id("when", [1]))])
+}
+
+// It passes on p's `when`.
+fn module_mid() -> Module<Form> {
+  var unit = unit_with_if()
+  unit.use(module_p(), [1])
+  unit.seal("mid", [("when", id("when", [1]))])
+}
+
+// Its if{} is an alias of cond{}, which is 1.
+fn program_with_cond() -> Unit {
+  var program = Unit(1)
+  program.bind("cond", [], 1)
+  program.table.alias(id("if", []), id("cond", []))
+  program
+}
+
+test "an alias of a built-in has one original by two routes, though the built-in is rebound" {
+  var program = program_with_cond()
+  program.use(module_p(), [1])
+  program.rebind("if", [], 2)
+  expect program.use(module_mid(), [1]) succeeds
+
+  program.use(module_p(), [1], [("when", "a")])
+  program.use(module_mid(), [1], [("when", "b")])
+  for name in ["a", "b"] { program.expect_alias(id(name, [1]), id("cond", []), 1) }
+  expect program.table.means_same(id("a", [1]), id("b", [1]))
+  expect program.table.get(id("if", [])) == number(2)
+}
+
+test "an alias of an imported alias takes the original that its target has when it's loaded" {
+  var unit = unit_with_if(), late = program_with_cond(), early = program_with_cond()
+  unit.use(module_mid(), [1])
+  unit.table.alias(id("provided", [1]), id("when", [1]))
+  top = unit.seal("top", [("provided", id("provided", [1]))])
+
+  late.use(module_p(), [1])
+  late.rebind("if", [], 2)
+  late.use(top, [1])
+  late.expect_alias(id("provided", [1]), id("cond", []), 1)
+
+  early.rebind("if", [], 2)
+  for module in [module_p(), top] { early.use(module, [1]) }
+  for name in ["when", "provided"] { early.expect_alias(id(name, [1]), id("if", []), 2) }
+}
+
+// It exports `y`, an alias of x, which is 7.
+fn lib_of_y() -> Module<Form> {
+  var unit = Unit(1)
+  unit.bind("x", [1], 7)
+  unit.table.alias(id("y", [1]), id("x", [1]))
+  unit.seal("lib", [("y", id("y", [1]))])
+}
+
+fn user_of_y() -> Unit {
+  var unit = Unit(1)
+  unit.use(lib_of_y(), [1])
+  unit
+}
+
+// It passes on lib's `y`.
+fn module_re() -> Module<Form> { user_of_y().seal("re", [("y", id("y", [1]))]) }
+
+test "a loaded alias that's been rebound is the original by a route that's loaded afterward" {
+  var program = user_of_y()
+  program.rebind("y", [2], 8)
+  program.use(lib_of_y(), [1], [("y", "a")])
+  program.use(module_re(), [1], [("y", "b")])
+  for name in ["a", "b"] { program.expect_alias(id(name, [1]), id("y", [2]), 8) }
+  program.expect_alias(id("y", [1]), id("x", [2]), 7)
+}
+
+test "an alias that was loaded before its target was rebound keeps its original" {
+  var program = user_of_y()
+  program.use(module_re(), [1])
+  program.rebind("y", [2], 8)
+  program.use(lib_of_y(), [1], [("y", "a")])
+  program.use(module_re(), [1], [("y", "b")])
+  program.expect_alias(id("a", [1]), id("y", [2]), 8)
+  program.expect_alias(id("b", [1]), id("x", [2]), 7)
 }
 
 test "an export's alias can be removed, and imported again without loading" {

@@ -11,8 +11,19 @@ import ./names { AlreadyBound, NameTable, StillAliased, StillNeeded }
 data PlainMark { maker: Int, number: Int }
 data PlainName { name: Text, marks: List<PlainMark> }
 
-// Each value is a name, and so stands for a template.
-data Entry { original: PlainName, value: PlainName?, is_loaded: Bool = false }
+data Entry {
+  original: PlainName,
+
+  // Each value is a name, and so stands for a template.
+  value: PlainName?,
+  is_loaded: Bool = false,
+
+  // The other module's binding that it's an alias of, directly or through this one's own aliases.
+  made_of: PlainName? = none,
+}
+
+// What an alias stands for in every importer, where each has its own built-in.
+fn Entry.target(self) -> PlainName { @made_of else @original }
 
 // A mark's position gives the number that the real table knows it by.
 data Model {
@@ -32,6 +43,14 @@ fn Model.real(self, plain: PlainName) -> Identifier { id(plain.name, @numbers(pl
 fn Model.winner(self, reference: PlainName) -> PlainName? {
   candidates = @entries.keys().filter(binder => sees(reference, binder))
   candidates.first_where(binder => candidates.all(other => sees(binder, other)))
+}
+
+// The original that one of a library's bindings has here, if the library is loaded now.
+fn Model.original_on_loading(self, library: Model, binder: PlainName) -> PlainName {
+  if @entries.get(binder) is some(here) { return here.original }
+  entry = library.entries[binder]
+  if entry.value is not none { return binder }
+  @original_on_loading(library, entry.target())
 }
 
 fn sees(reference: PlainName, binder: PlainName) -> Bool {
@@ -63,6 +82,11 @@ fn Unit.draw_binder(self, edit rng: random.Rng) -> PlainName {
   }
 }
 
+fn Unit.draw_alias(self, edit rng: random.Rng) -> PlainName? {
+  aliases = @model.entries.filter((_, entry) => entry.value is none).keys()
+  copy rng.choice(aliases)
+}
+
 fn Unit.is_foreign(self, binder: PlainName) -> Bool {
   not binder.marks.is_empty() and binder.marks.all(plain => plain.maker != @maker)
 }
@@ -74,7 +98,9 @@ fn Unit.rebind(edit self, binder: PlainName, value: PlainName) {
 
 fn Unit.alias(edit self, binder: PlainName, target: PlainName) {
   if @model.entries.has(binder) { return }
-  @model.entries[binder] = Entry { original: @model.entries[target].original, value: none }
+  entry = @model.entries[target]
+  made_of = if entry.is_loaded { target } else { entry.made_of }
+  @model.entries[binder] = Entry { original: entry.original, value: none, made_of }
   @table.alias(@model.real(binder), @model.real(target))
 }
 
@@ -100,12 +126,14 @@ fn Unit.use(edit self, library: Library, chosen: Int, binder: PlainName) {
   for arrival, entry in library.model.entries {
     next.imported.add(arrival)
     if next.entries.has(arrival) { continue }
-    next.entries[arrival] = Entry { ..entry, is_loaded: true }
+    original = @model.original_on_loading(library.model, arrival)
+    next.entries[arrival] = Entry { ..entry, original, made_of: entry.target(), is_loaded: true }
     if entry.value is not none { expected_conversions += 1 }
   }
 
-  original = next.entries[library.winners[chosen]].original
-  _ = next.entries.get_or_insert(binder, Entry { original, value: none })
+  winner = library.winners[chosen]
+  original = next.entries[winner].original
+  _ = next.entries.get_or_insert(binder, Entry { original, value: none, made_of: winner })
   is_duplicate = next.entries[binder].original != original
 
   choices = [Choice { public_name: "{chosen}", local_name: binder.name }]
@@ -154,11 +182,13 @@ fn Unit.expect_hygiene(self, library: Library, edit rng: random.Rng) {
 
 test "modules that import one another agree with a plain model" (seed: u32) {
   var rng = random.new(seed), libraries = List<Library>()
-  for maker in 0..6 {
+  for maker in 0..8 {
     var unit = Unit { maker, source: MarkSource.new(), table: NameTable.new() }, used = Set<Int>()
     built_in = PlainName { name: "x", marks: [] }
     unit.fresh()
-    unit.rebind(built_in, draw_name(edit rng, unit.model.marks))
+    first = if rng.below(2) == 0 { built_in } else { unit.draw_binder(edit rng) }
+    unit.rebind(first, draw_name(edit rng, unit.model.marks))
+    unit.alias(built_in, first)
     for _ in 0..12 {
       binder = unit.draw_binder(edit rng)
       match rng.below(5) {
@@ -171,6 +201,10 @@ test "modules that import one another agree with a plain model" (seed: u32) {
         }
         else => unit.rebind(binder, draw_name(edit rng, unit.model.marks))
       }
+
+      // Rebinding a loaded alias keeps a unit from being sealed, so only the last two often do.
+      if maker >= 6 and unit.draw_alias(edit rng) is some(alias) { unit.rebind(alias, binder) }
+      if rng.below(12) == 0 { unit.rebind(built_in, binder) }
 
       unit.expect_as_modeled()
       if rng.below(3) == 0 {

@@ -1,7 +1,7 @@
 # Notes
 
 ## Open questions
-- **Should a binding that an imported module needs be removable?** The ticket lets any binding go, built-ins and imported aliases too. But without a binding that loading made, or one of a loaded module's built-ins, that module's names would lose their winners or be captured, which breaks rule 10. So just those are refused, with `if{} is needed by an imported module`. The aliases that an import binds for its exports can be removed.
+None.
 
 ## What must always hold
 1. A name never resolves to a binding that has a mark which it lacks. So a template's temporary never captures a name that its user wrote, if all their marks come from one source.
@@ -15,11 +15,12 @@
 9. A lookup's whole answer, with its order and its message, depends only on the reference and on what's bound, and never on the order of binding. Nor does the fault that sealing, importing or removing reports depend on that order.
 10. A name that had a winner in its module has the matching winner once translated, whatever the importer binds under its own marks.
 11. A name with only the importer's own marks reaches a module's bindings only through an alias.
-12. However many routes and renamings bring a binding into a table, it has one original there.
+12. However many routes and renamings bring a binding into a table, it has one original there. Loading a module never gives a second original to a binding that the table has loaded already.
 13. A failed import leaves the table as it was, though it may use up marks.
 14. Nothing that's done after sealing changes a module.
 15. After a removal, every lookup gives the same whole answer as in a table that holds just the remaining bindings.
 16. A refused removal leaves the table as it was.
+17. A module is never taken for a namesake that differs from it in anything but values.
 
 ## Other rules
 - A near miss is any binding of the name that has a mark which the reference lacks. Near misses are reported only when there's no candidate.
@@ -40,10 +41,11 @@
 - Sealing reports a repeated public name first, then the first export with no winner, and then a binding that belongs to another module.
 - Importing reports a namesake first, then a missing built-in, then a fault in loading, and then the first export that's unknown or already bound.
 - Of several bindings with one kind of fault, the first by name and then by marks is reported. Values are converted in that order too.
-- Namesakes are the same module if they have the same number of marks, bindings, aliases, built-ins and loaded modules, and the same exports, with the same references, in the same order. A module that has loaded a namesake of itself can't be imported.
+- Namesakes are the same module if they have the same number of marks, bindings, aliases, built-ins and loaded modules, and the same exports, with the same references, in the same order. Aliases of two different bindings of other modules differ, even if those have one original. The loaded modules' marks have to match, but not the imports that loaded them. A module that has loaded a namesake of itself can't be imported.
 - The marks that a failed import used up are the importer's own.
 - An export is bound as an alias of its translated winner, as that is at the time of the import.
-- An alias that an import makes of a built-in goes on meaning that built-in when its table is sealed, and so does an alias of it. Each later importer's stands in, even if the built-in was itself an alias on the way.
+- An alias that an import makes of a built-in goes on meaning that built-in when its table is sealed, and so does an alias of it. Each later importer's stands in when that alias is loaded, even if the built-in was itself an alias on the way.
+- An identifier that stays in an import, since it already has the same original, goes on standing for the binding that it was first made of.
 - A module that's loaded through another arrives with the values that it has in that one's table.
 - A mark that the module didn't have only fails an import if a binder has it, or the caller translates it and passes the failure on. In a fragment, only the marks that its identifiers show count.
 - The demo isn't for untrusted programs. It limits nesting and steps, and counts nothing more.

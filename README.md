@@ -129,10 +129,11 @@ That's examples/modules.stet.
 - **The first import loads the module.** Each of its marks becomes a fresh one of yours, oldest first, and all its bindings arrive under those, private ones too. Your *own* marks are those that no loading made. A table loads a module once, whether it's imported directly or through others.
 - **You convert each value that's loaded,** since only you know where it holds marks. The `Translation` has `mark`, `set`, `identifier` and `fragment`, which fail on a mark that the module didn't have. Nothing detects a mark that you leave untranslated. Your own failures are passed on.
 - **Bindings with no marks are built-ins.** They stay behind, yours stand in for them, and a missing one fails the import. That goes for aliases too, so inside a module, import under a mark of its own.
+- **A binding has one original by every route.** When a module is loaded, each alias that it made of another module's binding, by import or by hand, takes the original that this binding then has in your table. So does an alias that it made of such an alias.
 - **A module stays loaded.** You can remove the aliases of its exports, and import them again. Its own bindings and its built-ins can't be removed.
 - **Modules are known by name.** One that differs from a loaded namesake in anything but values is refused.
 
-There are three limits. A module holds one table, so it can't span namespaces or phases. It lives in memory, and can't be saved. And its values aren't compared, so if two namesakes differ only in those, a table keeps the first one's.
+There are four limits. A module holds one table, so it can't span namespaces or phases. It lives in memory, and can't be saved. Its values aren't compared, so if two namesakes differ only in those, a table keeps the first one's. And rebinding an alias changes no other binding, so aliases of it that were made or loaded before then keep their original, while later ones take the new one.
 
 ## Costs
 

@@ -22,12 +22,8 @@ internal spec fn Batch.has(self, binder: Identifier) -> Bool {
 
 // Returns what the table's `original` will, once the batch is added.
 internal fn Batch.original(self, table: NameTable<Value>, binder: Identifier) -> Identifier? {
-  @alias_of(table, binder)?.original
-}
-
-fn Batch.alias_of(self, table: NameTable<Value>, target: Identifier) -> Alias? {
-  if @values.has(target) { return Alias { original: target } }
-  if @aliases.get(target) is some(alias) { alias } else { table.alias_of(target) }
+  if @values.has(binder) { return binder }
+  @aliases.get(binder)?.original else table.original(binder)
 }
 
 internal fn Batch.bind(edit self, table: NameTable<Value>, binder: Identifier, take value: Value) {
@@ -35,19 +31,16 @@ internal fn Batch.bind(edit self, table: NameTable<Value>, binder: Identifier, t
   @values[binder] = value
 }
 
+// The target is one of a module's bindings or built-ins.
 internal fn Batch.alias(
   edit self,
   table: NameTable<Value>,
   binder: Identifier,
   target: Identifier,
 ) {
-  alias = @alias_of(table, target) else fail NotBound { binder: target }
+  original = @original(table, target) else fail NotBound { binder: target }
   if @original(table, binder) is not none { fail AlreadyBound { binder } }
-  @aliases[binder] = if target.marks.is_empty() {
-    Alias { ..alias, built_in: target }
-  } else {
-    alias
-  }
+  @aliases[binder] = Alias { made_of: if target == original { none } else { target }, original }
 }
 
 // Whether its binders are all new to the table, and each of its aliases has an original.

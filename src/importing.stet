@@ -181,16 +181,48 @@ fn Module.new_bindings<Value: Owned + Copy, E>(
     }
   }
 
-  // An alias may be sorted before its target, so these go last.
+  // Duplicates are looked for while the aliases are still sorted, so that the first is reported.
+  var targets = Map<Identifier, Identifier>()
   for (binder, target) in aliases {
+    invariant every other, _ in targets { has_new_mark(other, shared, translation) }
+
+    if targets.has(binder) or batch.original(table, binder) is not none {
+      fail AlreadyBound { binder }
+    }
+
+    targets[binder] = translation.identifier(target)
+  }
+
+  for (binder, target) in targets_first(targets) {
     invariant every other: Identifier {
       if batch.has(other) { has_new_mark(other, shared, translation) }
     }
 
-    batch.alias(table, binder, translation.identifier(target))
+    batch.alias(table, binder, target)
   }
 
   batch
+}
+
+// Lists aliases with their targets, so that none comes before the one that it's an alias of.
+fn targets_first(take targets: Map<Identifier, Identifier>) -> List<(Identifier, Identifier)> {
+  claim every alias in result { (old targets).has(alias.0) }
+
+  var ordered = List<(Identifier, Identifier)>()
+  for start in take targets.keys() {
+    var chain = List<(Identifier, Identifier)>(), binder = start
+    while targets.swap_remove(binder) is some(target) {
+      decreases targets.size
+
+      chain.push((binder, target))
+      binder = target
+    }
+
+    chain.reverse()
+    ordered.append(chain)
+  }
+
+  ordered
 }
 
 spec fn has_new_mark(

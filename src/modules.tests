@@ -522,6 +522,27 @@ test "an alias that was loaded before its target was rebound keeps its original"
   program.expect_alias(id("b", [1]), id("x", [2]), 7)
 }
 
+test "namesakes have to agree on which of another module's aliases they pass on" {
+  var other = Unit(1), program = Unit(1)
+  lib_of_y().import_chosen(edit other.source, edit other.table, set([1]), [], (value, _) => value)
+  target = each("x", "y")
+  other.table.alias(id("y", [1]), id(target, [2]))
+  namesake = other.seal("re", [("y", id("y", [1]))])
+
+  program.use(module_re(), [1])
+  if target == "y" {
+    expect program.use(namesake, [1]) succeeds
+  } else {
+    expect program.import_fault(namesake, [1]) == "another module is named re"
+  }
+}
+
+test "of two loaded aliases that are already bound, the first is reported, and not its target" {
+  var program = Unit(1)
+  for held in [3, 2] { program.bind("y", [held]) }
+  expect program.import_fault(module_re(), [1]) == `y{#2} is already bound`
+}
+
 test "an export's alias can be removed, and imported again without loading" {
   var unit = Unit(1), user = Unit(1)
   unit.bind("or", [1], 7)

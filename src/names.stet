@@ -52,9 +52,11 @@ spec fn indexes_aliases(index: AliasIndex, aliases: Map<Identifier, Alias>) -> B
 type Alias {
   original: Identifier,
 
-  // The built-in that an imported module meant by it. If this table is sealed, the next importer's
-  // stands in again, or else the alias's original would depend on the route that it came by.
-  built_in: Identifier? = none,
+  // The other module's alias that it was made of, directly or through this table's own aliases.
+  // That includes a built-in which an imported module named. Sealing keeps this in place of the
+  // original, since it may have another in the next importer's table, and the two have to agree
+  // there.
+  made_of: Identifier? = none,
 }
 
 // If the binder is an alias, `alias_of` is its original, and the value is that one's.
@@ -242,7 +244,9 @@ pub fn NameTable.original(self, binder: Identifier) -> Identifier? {
 
 // Returns what an alias of this target holds, or none if it isn't bound.
 fn NameTable.alias_of(self, target: Identifier) -> Alias? {
-  if @values.has(target) { Alias { original: target } } else { @aliases.get(target) }
+  if @values.has(target) { return Alias { original: target } }
+  alias = try @aliases.get(target)
+  if @loaded_binders.has(target) { Alias { ..alias, made_of: target } } else { alias }
 }
 
 // Makes a binding, unless there's already one with the same name and marks.
@@ -478,7 +482,7 @@ internal fn NameTable.mark_needed(edit self, binders: [Identifier]) {
   @needed_binders.extend(binders)
 }
 
-// What a module keeps of a binding.
+// What a module keeps of a binding. An alias's target may be another module's alias.
 internal type Sealed<Value: Owned + Copy> = value(Value) | alias(Identifier)
 
 internal fn Sealed.target(self) -> Identifier? {
@@ -511,7 +515,7 @@ internal fn NameTable.sealed_bindings(self) -> List<(Identifier, Sealed<Value>)>
       _rest.has(other) or any binding in bindings { binding.0 == other }
     }
 
-    bindings.push((binder, :alias(alias.built_in else alias.original)))
+    bindings.push((binder, :alias(alias.made_of else alias.original)))
   }
 
   bindings.sort_with((a, b) => a.0.precedes(b.0))

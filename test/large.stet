@@ -231,6 +231,25 @@ fn five_imports_against_one() {
   if five > one * 15 { panic("too slow") }
 }
 
+// Each passes on the x of the one before it, so the last holds a chain of aliases of aliases.
+fn relay(count: Size) -> List<Module<Int>> {
+  var modules = List<Module<Int>>()
+  for index in 0..count {
+    var marks = MarkSource.new(), names = NameTable<Int>.new()
+    reference = Identifier("x").add(marks.fresh())
+    if modules.last() is some(module) {
+      module.import_all(edit marks, edit names, reference.marks, (value, _) => value)
+    } else {
+      names.bind(reference, 7)
+    }
+
+    check(names.get(reference) == 7)
+    modules.push(Module.seal("m{index}", marks, names, [Export { public_name: "x", reference }]))
+  }
+
+  modules
+}
+
 // How long it takes to load a module and then import it again, at the best of a few tries.
 fn time_to_import_twice(module: Module<Int>) -> Duration {
   times = List.filled_by(5, _ => time_of(() => {
@@ -375,6 +394,7 @@ fn main() {
     )
   }
 
+  timed("800 modules that pass on one name", () => imports_grow_with_their_module(relay(800)))
   timed("200,000 bindings in one block, removed", () => one_name_removed_from_a_block(200_000))
   timed("100,000 bindings with an alias each, removed", () => aliased_bindings_removed(100_000))
   timed("every subset of 18 marks, removed", () => every_subset_removed(18))

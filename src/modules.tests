@@ -200,6 +200,42 @@ test "a conversion's own failure is passed on" {
   expect user.table == importer().table
 }
 
+// A conversion may bind names or import modules itself, so it can fail in any way that an import can.
+fn unconverted(way: Int) -> Form {
+  match way {
+    1 => fail Namesake { module_name: "other" }
+    2 => fail NotBound { binder: id("x", []) }
+    3 => fail ForeignMark { module_name: "other", mark: mark(9) }
+    4 => fail NotExported { module_name: "other", public_name: "x" }
+    5 => fail AlreadyBound { binder: id("x", []) }
+    else => fail Unconvertible {}
+  }
+}
+
+test "one handler on an import takes any failure of its conversion" {
+  way = each(1..=6)
+  var user = importer(), messages = List<Text>()
+  _ = unconverted(way) catch fault { messages.push("{fault}") }
+  lib().import_all(edit user.source, edit user.table, set([1]), (_, _) => {
+    unconverted(way)
+  }) catch fault { messages.push("{fault}") }
+
+  lib().import_chosen(edit user.source, edit user.table, set([1]), [], (_, _) => {
+    unconverted(way)
+  }) catch fault { messages.push("{fault}") }
+
+  expect messages == List.filled(3, messages[0]) and user.table == importer().table
+}
+
+fn Unit.use_with<E>(edit self, convert: fn(Form, Translation) -> Form fails E) {
+  lib().import_all(edit @source, edit @table, set([1]), convert)
+}
+
+test "a caller can pass on a conversion whose type names none of an import's failures" {
+  var user = importer()
+  expect user.use_with((value, translation) => translation.fragment(value)) succeeds
+}
+
 test "two choices can share a name only if they have one original" {
   module =
     lib_unit().seal("lib", [("a", id("or", [1])), ("b", id("or", [1])), ("c", id("tmp", [1]))])

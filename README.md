@@ -127,7 +127,7 @@ That's examples/modules.stet.
 `import_all` binds every export as an alias, by its public name and under the marks that you give. `import_chosen` takes a list of `Choice { public_name, local_name }` instead. An identifier that's already bound with the same original stays, and any other duplicate or an unknown export fails. A failed import leaves the table as it was, though it may use up marks.
 
 - **The first import loads the module.** Each of its marks becomes a fresh one of yours, oldest first, and all its bindings arrive under those, private ones too. Your *own* marks are those that no loading made. A table loads a module once, whether it's imported directly or through others.
-- **You convert each value that's loaded,** since only you know where it holds marks. The `Translation` has `mark`, `set`, `identifier` and `fragment`, which fail on a mark that the module didn't have. Nothing detects a mark that you leave untranslated. Your own failures are passed on.
+- **You convert each value that's loaded,** since only you know where it holds marks. The `Translation` has `mark`, `set`, `identifier` and `fragment`, which fail on a mark that the module didn't have. Nothing detects a mark that you leave untranslated. Your own failures are passed on, and one `catch fault { Console.print("{fault}") }` on the import reports any failure, its own or yours.
 - **Bindings with no marks are built-ins.** They stay behind, yours stand in for them, and a missing one fails the import. That goes for aliases too, so inside a module, import under a mark of its own.
 - **A binding has one original by every route.** When a module is loaded, each alias that it made of another module's binding, by import or by hand, takes the original that this binding then has in your table. So does an alias that it made of such an alias.
 - **A module stays loaded.** You can remove the aliases of its exports, and import them again. Its own bindings and its built-ins can't be removed.

@@ -29,11 +29,15 @@ fn import_fault(module: Module<Form>, chosen: Str? = none) -> Text {
     choices = [scopesets.Choice { public_name: name, local_name: name }]
     module.import_chosen(edit marks, edit names, greet.marks, choices, (form, translation) => {
       translation.fragment(form)
-    }) catch fault { return "{fault}" }
+    }) catch fault {
+      return "{fault}"
+    }
   } else {
     module.import_all(edit marks, edit names, greet.marks, (form, translation) => {
       translation.fragment(form)
-    }) catch fault { return "{fault}" }
+    }) catch fault {
+      return "{fault}"
+    }
   }
 
   panic("it was imported")

@@ -42,7 +42,10 @@ pub fn Module.import_all<Value: Owned + Copy, E>(
   edit source: MarkSource,
   edit table: NameTable<Value>,
   under: MarkSet,
-  convert: fn(Value, Translation) -> Value fails E,
+  convert: fn(
+    Value,
+    Translation,
+  ) -> Value fails Namesake | NotBound | ForeignMark | NotExported | AlreadyBound | E,
 ) fails Namesake | NotBound | ForeignMark | NotExported | AlreadyBound | E {
   claim if fails { identical(table, old table) }
   claim table.keeps(old table)
@@ -55,13 +58,19 @@ pub fn Module.import_all<Value: Owned + Copy, E>(
 // Loads the module, unless the table already has, and binds the chosen exports as aliases with the
 // marks `under`. `convert` is called on each value that's loaded, and has to translate any marks
 // in it. A failure leaves the table as it was, though it may use up marks.
+//
+// `convert` lists the import's own failures beside E, or no one `catch` could take a type of
+// failure that might come from either.
 pub fn Module.import_chosen<Value: Owned + Copy, E>(
   self,
   edit source: MarkSource,
   edit table: NameTable<Value>,
   under: MarkSet,
   choices: [Choice],
-  convert: fn(Value, Translation) -> Value fails E,
+  convert: fn(
+    Value,
+    Translation,
+  ) -> Value fails Namesake | NotBound | ForeignMark | NotExported | AlreadyBound | E,
 ) fails Namesake | NotBound | ForeignMark | NotExported | AlreadyBound | E {
   claim if fails { identical(table, old table) }
   claim table.keeps(old table)

@@ -200,7 +200,8 @@ test "a conversion's own failure is passed on" {
   expect user.table == importer().table
 }
 
-// A conversion may bind names or import modules itself, so it can fail in any way that an import can.
+// A conversion may bind names or import modules itself, so it can fail in any way that an import
+// can.
 fn unconverted(way: Int) -> Form {
   match way {
     1 => fail Namesake { module_name: "other" }
@@ -218,11 +219,15 @@ test "one handler on an import takes any failure of its conversion" {
   _ = unconverted(way) catch fault { messages.push("{fault}") }
   lib().import_all(edit user.source, edit user.table, set([1]), (_, _) => {
     unconverted(way)
-  }) catch fault { messages.push("{fault}") }
+  }) catch fault {
+    messages.push("{fault}")
+  }
 
   lib().import_chosen(edit user.source, edit user.table, set([1]), [], (_, _) => {
     unconverted(way)
-  }) catch fault { messages.push("{fault}") }
+  }) catch fault {
+    messages.push("{fault}")
+  }
 
   expect messages == List.filled(3, messages[0]) and user.table == importer().table
 }

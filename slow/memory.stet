@@ -22,5 +22,10 @@ fn a_million_bindings(aliases_each: Size, max_megabytes: Size) {
   if megabytes > max_megabytes { panic("too much memory") }
 }
 
-// Each limit is a little over what its case took before bindings could be removed.
-fn main() { a_million_bindings(1, 550) }
+// Each limit is a little over what its case took before bindings could be removed. Only the peak
+// can be measured, so the smallest case is first.
+fn main() {
+  a_million_bindings(aliases_each: 0, max_megabytes: 250)
+  a_million_bindings(aliases_each: 1, max_megabytes: 550)
+  a_million_bindings(aliases_each: 2, max_megabytes: 850)
+}

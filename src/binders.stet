@@ -3,6 +3,7 @@
 
 import ./identifier { Identifier }
 import ./marks { Mark, MarkSet }
+import ./small_set { SmallSet }
 
 // A macro that's used 100,000 times binds its `tmp` 100,000 times, and a lookup mustn't read them
 // all. So a name's sets are filed under their newest marks. Many may share that mark, as they do in
@@ -12,7 +13,7 @@ type Label = unmarked | newest(Mark) | pair(Mark, Mark)
 type Buckets = Map<Label, Bucket>
 
 type Bucket {
-  sets: Set<MarkSet> = Set(),
+  sets: SmallSet<MarkSet> = :empty,
 
   // For a newest mark, how many pairs have it first. While any do, its bucket has to stay, even if
   // removals have emptied it, since lookups only reach those pairs through it.
@@ -21,7 +22,7 @@ type Bucket {
 
 fn Bucket.is_empty(self) -> Bool { @sets.is_empty() and @pair_count == 0 }
 
-const no_sets: Set<MarkSet> = Set()
+const no_sets: SmallSet<MarkSet> = :empty
 
 // How many sets go under a newest mark alone. Reading so few is cheaper than looking for pairs.
 const few = 8
@@ -81,7 +82,7 @@ spec fn leads_to(set: MarkSet, label: Label) -> Bool {
   }
 }
 
-fn bucket(buckets: Buckets, label: Label) -> read Set<MarkSet> {
+fn bucket(buckets: Buckets, label: Label) -> read SmallSet<MarkSet> {
   from buckets
 
   (buckets.get(label) else return no_sets).sets
@@ -176,22 +177,22 @@ fn label_for(buckets: Buckets, set: MarkSet) -> Label {
 
   // A set with a mark of its own never joins a crowd, however old that mark is.
   claim every own: Mark {
-    if set.has(own) and is_unused(buckets, own) { bucket(buckets, result).size < few }
+    if set.has(own) and is_unused(buckets, own) { bucket(buckets, result).size() < few }
   }
 
   // And no set joins a bucket that's far fuller than another that it could go in.
   claim every mark: Mark {
     if set.has(mark) and set.newest() is some(last) {
-      bucket(buckets, result).size / max_skew <= bucket(buckets, :pair(last, mark)).size
+      bucket(buckets, result).size() / max_skew <= bucket(buckets, :pair(last, mark)).size()
     }
   }
 
   newest = set.newest() else return :unmarked
   neighbors = bucket(buckets, :newest(newest))
-  if neighbors.size < few { return :newest(newest) }
+  if neighbors.size() < few { return :newest(newest) }
 
   prove every own: Mark {
-    if bucket(buckets, :pair(newest, own)).size > 0 {
+    if bucket(buckets, :pair(newest, own)).size() > 0 {
       holds(buckets, :pair(newest, own), bucket(buckets, :pair(newest, own)).key_at(0))
     }
   }
@@ -201,12 +202,12 @@ fn label_for(buckets: Buckets, set: MarkSet) -> Label {
   prove holds(buckets, :newest(newest), neighbor)
   unshared = set.list().filter(mark => not neighbor.has(mark))
   preferred = emptiest_pair(buckets, newest, unshared)
-  crowding = bucket(buckets, preferred).size / max_skew
+  crowding = bucket(buckets, preferred).size() / max_skew
   if crowding == 0 { return preferred }
 
   // That was only a guess, since the neighbor may have the marks of inner scopes too.
   emptiest = emptiest_pair(buckets, newest, set.list())
-  if bucket(buckets, emptiest).size < crowding { emptiest } else { preferred }
+  if bucket(buckets, emptiest).size() < crowding { emptiest } else { preferred }
 }
 
 // With no others to choose from, the newest mark is paired with itself.
@@ -215,10 +216,10 @@ fn emptiest_pair(buckets: Buckets, newest: Mark, others: [Mark]) -> Label {
     and first == newest
     and (others.has(second) or (others.is_empty() and second == newest))
   claim every mark in others {
-    bucket(buckets, result).size <= bucket(buckets, :pair(newest, mark)).size
+    bucket(buckets, result).size() <= bucket(buckets, :pair(newest, mark)).size()
   }
 
-  :pair(newest, others.min_by(mark => bucket(buckets, :pair(newest, mark)).size) else newest)
+  :pair(newest, others.min_by(mark => bucket(buckets, :pair(newest, mark)).size()) else newest)
 }
 
 spec fn is_unused(buckets: Buckets, mark: Mark) -> Bool {
@@ -295,8 +296,7 @@ pub fn Binders.candidates(self, reference: Identifier) -> List<MarkSet> {
 
     invariant found.all_distinct(set => set)
 
-    found.append(bucket(buckets, label)
-      .filter_map(set => if reference.marks.includes(set) { set } else { none }))
+    found.append(bucket(buckets, label).list_where(set => reference.marks.includes(set)))
   }
 
   found
@@ -316,16 +316,7 @@ pub fn Binders.all_named(self, name: Text) -> List<MarkSet> {
 
     invariant found.all_distinct(set => set)
 
-    spec before = found
-    for set in filed.sets {
-      invariant every other: MarkSet {
-        found.has(other) == (before.has(other) or (filed.sets.has(other) and not _rest.has(other)))
-      }
-
-      invariant found.all_distinct(other => other)
-
-      found.push(set)
-    }
+    found.append(filed.sets.list())
   }
 
   found

@@ -85,7 +85,7 @@ fn sets_read(bound: [List<Int>]) -> List<Int> {
   for numbers in bound { binders.add(id("x", numbers)) }
   buckets = binders.by_name["x"]
   bound.map(numbers => {
-    labels_to_read(buckets, set(numbers)).sum(label => bucket(buckets, label).size)
+    labels_to_read(buckets, set(numbers)).sum(label => bucket(buckets, label).size())
   })
 }
 

@@ -1,0 +1,73 @@
+// A set that allocates nothing until it has a second item. A table holds one or two for each
+// binding, and most never get a second, so hash sets would take much of its memory.
+
+pub type SmallSet<T: Owned + Key + Copy> = empty | one(T) | many(Box<Set<T>>)
+
+pub fn SmallSet.size(self) -> Size {
+  match self {
+    :empty => 0
+    :one(_) => 1
+    :many(items) => items.size
+  }
+}
+
+pub fn SmallSet.is_empty(self) -> Bool { @size() == 0 }
+
+pub fn SmallSet.has(self, item: T) -> Bool {
+  match self {
+    :empty => false
+    :one(only) => only == item
+    :many(items) => items.has(item)
+  }
+}
+
+// As in a Set, items are in the order that they were added, until one is removed.
+pub fn SmallSet.key_at(self, at: Int) -> T {
+  proved require 0 <= at < @size()
+  claim @has(result)
+
+  if self is :many(items) { items.key_at(at) } else { @list()[at] }
+}
+
+pub fn SmallSet.list(self) -> List<T> {
+  claim every item: T { result.has(item) == @has(item) }
+  claim result.all_distinct(item => item)
+  claim result.size == @size()
+
+  match self {
+    :empty => []
+    :one(only) => [only]
+    :many(items) => items.keys()
+  }
+}
+
+pub fn SmallSet.list_where(self, keep: pure fn(T) -> Bool) -> List<T> {
+  claim every item: T { result.has(item) == (@has(item) and keep(item)) }
+  claim result.all_distinct(item => item)
+
+  match self {
+    :one(only) if keep(only) => [only]
+    :many(items) => items.filter_map(item => if keep(item) { item } else { none })
+    else => []
+  }
+}
+
+pub fn SmallSet.add(edit self, item: T) {
+  claim every other: T { @has(other) == (other == item or (old self).has(other)) }
+
+  match edit self {
+    :empty => self = :one(item)
+    :one(only) => self = :many(Box.of(Set.of([only, item])))
+    :many(items) => items.add(item)
+  }
+}
+
+pub fn SmallSet.swap_remove(edit self, item: T) {
+  claim every other: T { @has(other) == (other != item and (old self).has(other)) }
+
+  if edit self is :many(items) and items.size > 1 {
+    items.swap_remove(item)
+  } else if @has(item) {
+    self = :empty
+  }
+}

@@ -40,7 +40,8 @@ internal fn Batch.alias(
 ) {
   original = @original(table, target) else fail NotBound { binder: target }
   if @original(table, binder) is not none { fail AlreadyBound { binder } }
-  @aliases[binder] = Alias { made_of: if target == original { none } else { target }, original }
+  made_of = if target == original { none } else { some(Frozen.of(target)) }
+  @aliases[binder] = Alias { original, made_of }
 }
 
 // Whether its binders are all new to the table, and each of its aliases has an original.
@@ -74,12 +75,12 @@ internal fn NameTable.add_all(edit self, batch: Batch<Value>) {
     invariant every other: Identifier {
       is_done = batch.values.has(other) and not _rest.has(other)
       identical(
-        @values.get(other),
-        if is_done { batch.values.get(other) } else { (old @values).get(other) },
+        @values.get(other)?.value,
+        if is_done { batch.values.get(other) } else { (old @values).get(other)?.value },
       )
     }
 
-    @values[binder] = value
+    @values[binder] = Original { value }
     @binders.add(binder)
   }
 
@@ -88,14 +89,14 @@ internal fn NameTable.add_all(edit self, batch: Batch<Value>) {
       (@values.has(other) or @aliases.has(other)) == @binders.has(other.name, other.marks)
     }
 
-    invariant indexes_aliases(@alias_index, @aliases)
+    invariant indexes_aliases(@values, @aliases)
     invariant every other: Identifier {
       is_done = batch.aliases.has(other) and not _rest.has(other)
       @aliases.get(other)
         == if is_done { batch.aliases.get(other) } else { (old @aliases).get(other) }
     }
 
-    @alias_index.add(alias.original, binder)
+    if edit @values.get(alias.original) is some(held) { held.aliases.add(binder) }
     @aliases[binder] = alias
     @binders.add(binder)
   }

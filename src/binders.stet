@@ -188,17 +188,15 @@ fn label_for(buckets: Buckets, set: MarkSet) -> Label {
   }
 
   newest = set.newest() else return :unmarked
-  neighbors = bucket(buckets, :newest(newest))
-  if neighbors.size() < few { return :newest(newest) }
+  neighbor = bucket(buckets, :newest(newest)).item_at(few - 1) else return :newest(newest)
 
   prove every own: Mark {
-    if bucket(buckets, :pair(newest, own)).size() > 0 {
-      holds(buckets, :pair(newest, own), bucket(buckets, :pair(newest, own)).key_at(0))
+    if bucket(buckets, :pair(newest, own)).item_at(0) is some(first) {
+      holds(buckets, :pair(newest, own), first)
     }
   }
 
   // A mark that a neighbor has too is likely to be an outer scope's, which most references have.
-  neighbor = neighbors.key_at(few - 1)
   prove holds(buckets, :newest(newest), neighbor)
   unshared = set.list().filter(mark => not neighbor.has(mark))
   preferred = emptiest_pair(buckets, newest, unshared)

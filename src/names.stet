@@ -2,19 +2,18 @@
 
 part batch
 
-import ./alias_index { AliasIndex }
 import ./binders { Binders }
 import ./identifier { Identifier }
 import ./loaded { Load, LoadedModule }
 import ./marks { Mark, MarkSet }
+import ./small_set { SmallSet }
 
 // Holds a value for each *binder*, which is the name and the marks that it was bound under.
 // An alias is a binder that has no value of its own, and gives that of its *original*.
 pub type NameTable<Value: Owned + Copy> {
-  values: Map<Identifier, Value>,
+  values: Map<Identifier, Original<Value>>,
   aliases: Map<Identifier, Alias>,
   binders: Binders,
-  alias_index: AliasIndex,
 
   // The modules that it has loaded, directly or through others, by name.
   internal loaded_modules: Map<Text, LoadedModule> = Map(),
@@ -36,27 +35,62 @@ pub type NameTable<Value: Owned + Copy> {
   // No alias dangles, and there are no chains or cycles to follow.
   claim every binder, alias in @aliases { @values.has(alias.original) and not @values.has(binder) }
 
-  claim indexes_aliases(@alias_index, @aliases)
+  claim indexes_aliases(@values, @aliases)
 
   // Only an import changes what's needed.
   claim every method except [mark_needed] { identical(@needed_binders, old @needed_binders) }
 
-spec fn indexes_aliases(index: AliasIndex, aliases: Map<Identifier, Alias>) -> Bool {
+spec fn indexes_aliases<Value: Owned + Copy>(
+  values: Map<Identifier, Original<Value>>,
+  aliases: Map<Identifier, Alias>,
+) -> Bool {
   every original: Identifier {
     every binder: Identifier {
-      index.has(original, binder) == (aliases.get(binder)?.original == original)
+      (values.get(original) is some(held) and held.aliases.has(binder))
+        == (aliases.get(binder)?.original == original)
     }
   }
+}
+
+type Original<Value: Owned + Copy> {
+  value: Value,
+
+  // These spare a removal from searching the table. They aren't kept in order, since that would
+  // make each alias up to five times slower to make, and only a refusal needs the first.
+  aliases: SmallSet<Identifier> = :empty,
+}
+
+// Returns the first of these, by name and then by marks.
+fn first_of(aliases: SmallSet<Identifier>) -> Identifier? {
+  claim if result is some(first) { aliases.has(first) }
+  claim every alias: Identifier {
+    if aliases.has(alias) { result is some(first) and not alias.precedes(first) }
+  }
+
+  if aliases is :one(only) { return only }
+  :many(all) = aliases else return none
+  var first: Identifier? = none
+  for alias in all {
+    invariant if first is some(least) { all.has(least) }
+    invariant every done in all.value {
+      _rest.has(done) or (first is some(least) and not done.precedes(least))
+    }
+
+    if first is some(earlier) and not alias.precedes(earlier) { continue }
+    first = alias
+  }
+
+  first
 }
 
 type Alias {
   original: Identifier,
 
-  // The other module's alias that it was made of, directly or through this table's own aliases.
-  // That includes a built-in which an imported module named. Sealing keeps this in place of the
-  // original, since it may have another in the next importer's table, and the two have to agree
-  // there.
-  made_of: Identifier? = none,
+  // The other module's alias, or the built-in standing in for an imported module's, that it was
+  // made of, directly or through this table's own aliases. Sealing keeps this in place of the
+  // original, which may be another in the next importer's table. Few have one, so a Frozen keeps
+  // the rest small.
+  made_of: Frozen<Identifier>? = none,
 }
 
 // If the binder is an alias, `alias_of` is its original, and the value is that one's.
@@ -219,7 +253,7 @@ pub fn NameTable.new() -> NameTable<Value> {
   claim every binder: Identifier { result.get(binder) is none and not result.is_needed(binder) }
   claim result.size() == 0
 
-  NameTable { values: Map(), aliases: Map(), binders: Binders.new(), alias_index: AliasIndex.new() }
+  NameTable { values: Map(), aliases: Map(), binders: Binders.new() }
 }
 
 // The number of bindings, including aliases.
@@ -230,8 +264,8 @@ pub fn NameTable.size(self) -> Size { @values.size + @aliases.size }
 pub fn NameTable.get(self, binder: Identifier) -> read Value? {
   from self
 
-  if @values.get(binder) is some(value) { return value }
-  @values.get((try @aliases.get(binder)).original)
+  if @values.get(binder) is some(held) { return held.value }
+  (try @values.get((try @aliases.get(binder)).original)).value
 }
 
 // Returns the original of what's bound under exactly this name and these marks.
@@ -246,7 +280,7 @@ pub fn NameTable.original(self, binder: Identifier) -> Identifier? {
 fn NameTable.alias_of(self, target: Identifier) -> Alias? {
   if @values.has(target) { return Alias { original: target } }
   alias = try @aliases.get(target)
-  if @loaded_binders.has(target) { Alias { ..alias, made_of: target } } else { alias }
+  if @loaded_binders.has(target) { Alias { ..alias, made_of: Frozen.of(target) } } else { alias }
 }
 
 // Makes a binding, unless there's already one with the same name and marks.
@@ -292,7 +326,7 @@ pub fn NameTable.alias(edit self, binder: Identifier, target: Identifier)
 
   alias = @alias_of(target) else fail NotBound { binder: target }
   if @get(binder) is not none { fail AlreadyBound { binder } }
-  @alias_index.add(alias.original, binder)
+  if edit @values.get(alias.original) is some(held) { held.aliases.add(binder) }
   @aliases[binder] = alias
   @binders.add(binder)
 }
@@ -313,10 +347,16 @@ pub fn NameTable.rebind(edit self, binder: Identifier, take value: Value) -> Val
 
   // The tests for emptiness spare a table that has no modules or aliases the cost of a search.
   if not @loaded_binders.is_empty() { @loaded_binders.swap_remove(binder) }
-  replaced = @values.put(binder, value)
+  replaced = if edit @values.get(binder) is some(held) {
+    some(replace(edit held.value, value))
+  } else {
+    @values[binder] = Original { value }
+    none
+  }
+
   if not @aliases.is_empty() and @aliases.swap_remove(binder) is some(alias) {
-    @alias_index.remove(alias.original, binder)
-    return @values.get(alias.original)
+    if edit @values.get(alias.original) is some(held) { held.aliases.swap_remove(binder) }
+    return @values.get(alias.original)?.value
   }
 
   if replaced is none { @binders.add(binder) }
@@ -357,11 +397,17 @@ pub fn NameTable.remove(edit self, binder: Identifier) -> Value
   }
 
   value = copy (@get(binder) else fail NotBound { binder })
-  if @alias_index.first(binder) is some(alias) { fail StillAliased { binder, alias } }
+  if @values.get(binder) is some(held) and first_of(held.aliases) is some(alias) {
+    fail StillAliased { binder, alias }
+  }
+
   if @needed_binders.has(binder) { fail StillNeeded { binder } }
 
   @values.swap_remove(binder)
-  if @aliases.swap_remove(binder) is some(alias) { @alias_index.remove(alias.original, binder) }
+  if @aliases.swap_remove(binder) is some(alias) {
+    if edit @values.get(alias.original) is some(held) { held.aliases.swap_remove(binder) }
+  }
+
   @binders.remove(binder)
   value
 }
@@ -496,13 +542,13 @@ internal fn NameTable.sealed_bindings(self) -> List<(Identifier, Sealed<Value>)>
   }
 
   var bindings = List<(Identifier, Sealed<Value>)>()
-  for binder, value in @values {
+  for binder, held in @values {
     invariant every binding in bindings { @get(binding.0) is not none }
     invariant every other, _ in @values {
       _rest.has(other) or any binding in bindings { binding.0 == other }
     }
 
-    bindings.push((binder, :value(value)))
+    bindings.push((binder, :value(held.value)))
   }
 
   for binder, alias in @aliases {
@@ -515,7 +561,7 @@ internal fn NameTable.sealed_bindings(self) -> List<(Identifier, Sealed<Value>)>
       _rest.has(other) or any binding in bindings { binding.0 == other }
     }
 
-    bindings.push((binder, :alias(alias.made_of else alias.original)))
+    bindings.push((binder, :alias(alias.made_of?.value else alias.original)))
   }
 
   bindings.sort_with((a, b) => a.0.precedes(b.0))

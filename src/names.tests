@@ -418,3 +418,37 @@ test "a rebound original keeps its aliases, and a table that's emptied keeps not
   for binder in [id("y", [2]), id("z", [3]), id("x", [1])] { expect names.remove(binder) == 11 }
   expect names == NameTable<Int>.new()
 }
+
+test "an original's first alias is by name and then by marks, and nothing is left once they go" {
+  in_order = [
+    id("y", []),
+    id("y", [2]),
+    id("y", [2, 10]),
+    id("y", [9]),
+    id("y", [10]),
+    id("z", [1]),
+  ]
+  (x, other) = (id("x", [1]), id("x", [2]))
+  var names = table_of([[1], [2]])
+  for at in each([0, 1, 2, 3, 4, 5], [5, 4, 3, 2, 1, 0], [3, 5, 0, 4, 2, 1]) {
+    names.alias(in_order[at], x)
+  }
+
+  names.alias(id("a", []), other)
+  for alias in in_order {
+    expect names.remove(x) fails StillAliased { binder: x, alias }
+    _ = names.remove(alias)
+  }
+
+  expect names.values[x].aliases is :empty and names.remove(x) == 0
+  expect names.remove(other) fails StillAliased { binder: other, alias: id("a", []) }
+}
+
+test "a value of none is still a value, through an alias too" {
+  (x, y) = (id("x", []), id("y", []))
+  var names = NameTable<Int?>.new()
+  names.bind(x, none)
+  names.alias(y, x)
+  expect names.get(y) is some(none)
+  expect names.rebind(each(x, y), 1) is some(none) and names.size() == 2
+}

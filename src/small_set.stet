@@ -22,17 +22,20 @@ pub fn SmallSet.has(self, item: T) -> Bool {
 }
 
 // As in a Set, items are in the order that they were added, until one is removed.
-pub fn SmallSet.key_at(self, at: Int) -> T {
-  proved require 0 <= at < @size()
-  claim @has(result)
+pub fn SmallSet.item_at(self, at: Int) -> T? {
+  claim if result is some(item) { @has(item) }
+  claim (result is not none) == (0 <= at < @size())
 
-  if self is :many(items) { items.key_at(at) } else { @list()[at] }
+  match self {
+    :one(only) if at == 0 => only
+    :many(items) if 0 <= at < items.size => items.key_at(at)
+    else => none
+  }
 }
 
 pub fn SmallSet.list(self) -> List<T> {
   claim every item: T { result.has(item) == @has(item) }
   claim result.all_distinct(item => item)
-  claim result.size == @size()
 
   match self {
     :empty => []

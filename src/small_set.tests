@@ -14,7 +14,7 @@ test "a small set agrees with a Set, and keeps nothing once it's emptied" (
     }
 
     expect small.list() == plain.keys() and small.has(item) == is_adding
-    expect List.filled_by(small.size(), at => small.key_at(at)) == plain.keys()
+    for at in -1..=plain.size { expect small.item_at(at) == plain.keys().get(at) }
     expect small.list_where(held => held > 2) == plain.keys().filter(held => held > 2)
     expect (small is :empty) == plain.is_empty()
   }

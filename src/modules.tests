@@ -683,3 +683,20 @@ test "removing a binding that belongs to another module lets the table be sealed
   _ = a.table.remove(id("y", [2]))
   expect a.seal("a", []) succeeds
 }
+
+test "a module needs every built-in that it was sealed with" {
+  var unit = Unit(1), program = Unit(1)
+  for name in ["cond", "if", "print"] { unit.bind(name, []) }
+  unit.bind("or", [1])
+  module = unit.seal("lib", [("or", id("or", [1]))])
+
+  for name in ["cond", "if"] { program.bind(name, []) }
+  expect program.import_fault(module, [1]) == `print{} is not bound`
+  expect program.table.size() == 2
+
+  program.bind("print", [])
+  expect program.use(module, [1]) succeeds
+  for name in ["print", "if", "cond"] {
+    expect program.removal_fault(id(name, [])) == "{name}\{} is needed by an imported module"
+  }
+}

@@ -21,6 +21,7 @@ None.
 15. After a removal, every lookup gives the same whole answer as in a table that holds just the remaining bindings.
 16. A refused removal leaves the table as it was.
 17. A module is never taken for a namesake that differs from it in anything but values.
+18. A module needs every built-in that it was sealed with.
 
 ## Other rules
 - A near miss is any binding of the name that has a mark which the reference lacks. Near misses are reported only when there's no candidate.

@@ -190,10 +190,10 @@ The demo isn't for untrusted programs. It stops an everyday runaway in about 0.1
 **Modules**
 
 - Sealing succeeds exactly when the public names differ, each export has a winner, and no binding that you made or replaced has marks that are all from loaded modules. The public names keep their order.
+- A module needs every built-in that it was sealed with. It lists exactly its table's bindings that have no marks, and an import only succeeds if your table had them all, and then records them as needed.
 - A failed import leaves the table as it was. No import changes the value or the original of a binding that was there.
 - Every binding that an import adds has a mark that your source hadn't handed out before, or is an alias under the marks that you gave. So a name with only the marks that you had before reaches what was added only through an alias.
-- An import that succeeds records as needed the built-ins that the module lists, and every new binding that isn't under the marks that you gave.
-- If `import_chosen` succeeds, each choice was an export, and its identifier is bound.
+- If `import_chosen` succeeds, each choice was an export, and its identifier is bound. Every new binding that isn't under the marks that you gave is recorded as needed.
 - Translating a set of marks gives just those marks' translations, and fails exactly when one has none.
 
 **Costs and the demo**
@@ -208,7 +208,7 @@ The proofs are about calls that end with an answer or a failure. They're checked
 
 The proofs say that an import leaves your bindings alone, but not that it brings the right ones. The rest of what modules do is only tested:
 
-- A sealed module lists all of its table's built-ins, and holds all of its other bindings, which an import loads.
+- A sealed module holds all of its table's bindings that have marks, and an import loads them.
 - `import_all` binds every export, and each export stands for the right binding.
 - A translated name has the matching winner, and translating a fragment changes only its marks.
 - A module is loaded once, and a binding has one original by every route.

@@ -36,6 +36,11 @@ spec fn has_fresh_mark(binder: Identifier, source: MarkSource) -> Bool {
   any mark: Mark { binder.marks.has(mark) and not source.has_issued(mark) }
 }
 
+// The importer had every one of the module's built-ins, and can no longer remove any.
+spec fn Module.has_built_ins(self, before: NameTable<Value>, after: NameTable<Value>) -> Bool {
+  every binder in @built_ins { before.get(binder) is not none and after.is_needed(binder) }
+}
+
 // Like `import_chosen`, for every export under its public name.
 pub fn Module.import_all<Value: Owned + Copy, E>(
   self,
@@ -50,6 +55,7 @@ pub fn Module.import_all<Value: Owned + Copy, E>(
   claim if fails { identical(table, old table) }
   claim table.keeps(old table)
   claim adds_only_exports(old table, table, old source, under)
+  claim if succeeds { @has_built_ins(old table, table) }
 
   choices = @public_names().map(name => Choice { public_name: name, local_name: name })
   @import_chosen(edit source, edit table, under, choices, convert)
@@ -75,6 +81,7 @@ pub fn Module.import_chosen<Value: Owned + Copy, E>(
   claim if fails { identical(table, old table) }
   claim table.keeps(old table)
   claim adds_only_exports(old table, table, old source, under)
+  claim if succeeds { @has_built_ins(old table, table) }
   claim if succeeds {
     every choice in choices {
       @public_names().has(choice.public_name)
@@ -82,16 +89,18 @@ pub fn Module.import_chosen<Value: Owned + Copy, E>(
     }
   }
 
-  // None of its built-ins, and nothing that it loaded, can be removed afterward.
+  // Nothing that it loaded can be removed afterward.
   claim if succeeds {
     every binder: Identifier {
       is_new = (old table).get(binder) is none and table.get(binder) is not none
-      if @built_ins.has(binder) or (is_new and binder.marks != under) { table.is_needed(binder) }
+      if is_new and binder.marks != under { table.is_needed(binder) }
     }
   }
 
   if @namesakes(table).min() is some(module_name) { fail Namesake { module_name } }
-  for binder in @built_ins {
+  for at, binder in @built_ins {
+    invariant every done in @built_ins[..at] { table.get(done) is not none }
+
     if table.get(binder) is none { fail NotBound { binder } }
   }
 

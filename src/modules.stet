@@ -67,11 +67,24 @@ pub fn Module.seal(
     result.public_names() == exports.map(item => item.public_name)
   }
 
+  claim if succeeds {
+    every binder: Identifier {
+      result.built_ins.has(binder) == (binder.marks.is_empty() and table.get(binder) is not none)
+    }
+  }
+
   winners = winners_of(exports, table)
   loaded_marks = loaded.marks_of(table.loaded_modules)
   var built_ins = List<Identifier>(), bindings = List<(Identifier, Sealed<Value>)>()
   var made_here = List<(Identifier, Identifier?)>()
-  for (binder, sealed) in take table.sealed_bindings() {
+  all = table.sealed_bindings()
+  spec listed = all
+  for at, (binder, sealed) in take all {
+    invariant every other in built_ins { other.marks.is_empty() and table.get(other) is not none }
+    invariant every done in listed[..at] {
+      if done.0.marks.is_empty() { built_ins.has(done.0) }
+    }
+
     if not table.loaded_binders.has(binder) {
       if has_only(binder, loaded_marks) { fail ForeignBinding { binder } }
       made_here.push((binder, sealed.target()))

@@ -215,4 +215,4 @@ The proofs say that an import leaves your bindings alone, but not that it brings
 - The table's record of what was loaded, which sealing relies on, is right. An import records nothing more as needed than is said above.
 - An import fails just when it should, and importing and sealing report the right fault.
 
-These are only tested too: what's printed, the rest of the costs, and the rest of the demo, including just which programs are too large. The tests count the bindings that a lookup reads, and test/large.stet runs the package at the sizes above, checks the answers and prints the times. They also compare lookups, aliases, removals, modules, translation, lazy marks, printing and the demo's hygiene and count of steps with plain models. slow/importer.sh adds the package to a new project, checks the notice above, and releases a program that uses it. That can take two minutes, so `stet test --scripts` leaves it out. Run `sh slow/importer.sh` from this folder.
+These are only tested too: what's printed, the rest of the costs, and the rest of the demo, including just which programs are too large. The tests count the bindings that a lookup reads, and test/large.stet runs the package at the sizes above, checks the answers and prints the times. They also compare lookups, aliases, removals, modules, translation, lazy marks, printing and the demo's hygiene and count of steps with plain models. test/notice.sh checks the notice under Panics and loops, on a copy of the package without its `must` lines. slow/importer.sh adds the package itself to a new project, checks that notice again, and releases a program that uses it. That can take two minutes, so `stet test --scripts` leaves it out. Run `sh slow/importer.sh` from this folder.

@@ -137,17 +137,30 @@ There are four limits. A module holds one table, so it can't span namespaces or 
 
 ## Costs
 
-Marking a fragment takes the same time whatever its size, but grows with the marks that are waiting on it. A removal waits too, so adding and then removing each of 100,000 marks takes 7 s, where two flips leave nothing behind. Opening a group copies the waiting marks for each child that has some of its own.
+Marking a fragment takes the same time whatever its size, but grows with the marks that are waiting on it. A removal waits too, so adding and then removing each of 100,000 marks takes about 15 s, where two flips leave nothing behind. Opening a group copies the waiting marks for each child that has some of its own.
 
 Comparing, printing or translating a fragment visits every part, and a shared part each time that it appears. So a fragment that's been doubled 60 times is cheap to make, and too large for any of those. A translated one no longer shares its parts, so one that's been doubled 20 times takes 0.6 s and 330 MB to import.
 
 Each binding is filed under its newest mark, and under a second one too if many share that. `resolve` only reads those that are filed under marks which the reference has. So a million bindings of one name are made and resolved in about a second, whether each has its own newest mark, they're all in one newer block, or they're 1,000 uses in each of 1,000 blocks. Bindings that their newest mark and one other don't tell apart are read one by one, so those 1,000 blocks take about 10 s if one newer scope is around them all. Listing rivals grows with the square of the candidates. 10,000 take 0.1 s if each has one mark, and over a second if they have 21 or 22. Rivals and near misses are sorted only when there's no winner. A million near misses, bound in no order, are made and listed in a little over a second.
 
+A million bindings take 220 MB. With an alias each, they take 1.3 s and 440 MB, and with two each, 2.2 s and 780 MB.
+
 A removal reads none of the table's other bindings, and drops whatever it empties from the indexes. 200,000 bindings of one name in one block are made, resolved and removed in 0.4 s, and a million aliases of one binding are made and removed in a second. But refusing an original reads all of its own aliases. So if you find each of 10,000 by asking again, that takes 0.4 s, which grows with the square.
 
 A set is a sorted array, so nesting is what costs: 10,000 scopes inside one another take 0.6 s and 400 MB, which grow with the square of the depth. If they all bind the same name, 1,000 take 0.3 s, which grows with the cube. If each has eight or more bindings of it, one lookup 10,000 deep takes over a second.
 
-A module with 100,000 bindings, marks and exports, and a template 100,000 groups deep, is sealed and imported in under a second. A module holds a copy of all that its table had loaded, so a chain of them grows with the square of its length: 40 that each import the last two are built and imported in 2 ms, and 400 in 0.4 s. An import never copies the importer's table, but it reads the whole module, even one that's loaded already. That's 20 ms a time for the large one. Keep a module in a `Frozen` if you copy it often.
+A module with 100,000 bindings, marks and exports, and a template 100,000 groups deep, is sealed and imported in under a second. An import never copies the importer's table, but it reads the whole module, even one that's loaded already. That's 20 ms a time for the large one. Keep a module in a `Frozen` if you copy it often.
+
+A module holds a copy of all that its table had loaded, so a chain of them grows with the square of its length. These are the costs of building one and importing its last.
+
+| Modules | Marks each | Each imports the last | Time | Memory |
+|-|-|-|-|-|
+| 200 | 100 | five | 1.1 s | 250 MB |
+| 400 | 100 | five | 4.6 s | 970 MB |
+| 400 | 100 | one | 1.5 s | 900 MB |
+| 1,600 | 1 | two | 7.6 s | 1.4 GB |
+
+Three things cost more. Modules that each import all the earlier ones grow with the fourth power, so 100 take 1 s and 200 take 15 s. Modules that share one source double its marks at each import. And comparing namesakes in full can grow with the square of a chain's length, and takes 0.15 s an import for 400 modules of 100 marks. That's only done when one is refused, or for those that loaded the same modules by different imports.
 
 The demo isn't for untrusted programs. It stops an everyday runaway in about 0.1 s, or in 0.4 s and 340 MB if it's a template that doubles, 40 times over. Its limit counts steps, and a step costs more with more scopes, more parameters or longer names. Inside 400 scopes, a doubling template reaches the limit in about a second and 2.3 GB, and a runaway that uses a name which they all bind takes 23 s. One that keeps defining a macro with 300 parameters takes 7 s and 1.6 GB.
 
@@ -213,6 +226,7 @@ The proofs say that an import leaves your bindings alone, but not that it brings
 - A translated name has the matching winner, and translating a fragment changes only its marks.
 - A module is loaded once, and a binding has one original by every route.
 - The table's record of what was loaded, which sealing relies on, is right. An import records nothing more as needed than is said above.
+- A namesake is refused exactly when it differs in more than its values.
 - An import fails just when it should, and importing and sealing report the right fault.
 
-These are only tested too: what's printed, the rest of the costs, and the rest of the demo, including just which programs are too large. The tests count the bindings that a lookup reads, and test/large.stet runs the package at the sizes above, checks the answers and prints the times. They also compare lookups, aliases, removals, modules, translation, lazy marks, printing and the demo's hygiene and count of steps with plain models. test/notice.sh checks the notice under Panics and loops, on a copy of the package without its `must` lines. slow/importer.sh adds the package itself to a new project, checks that notice again, and releases a program that uses it. That can take two minutes, so `stet test --scripts` leaves it out. Run `sh slow/importer.sh` from this folder.
+These are only tested too: what's printed, the rest of the costs, and the rest of the demo, including just which programs are too large. The tests count the bindings that a lookup reads, and test/large.stet runs the package at most of the sizes above, checks the answers and prints the times. It fails if an import's time grows much faster than its module. slow/memory.stet, which is run by hand, measures a large table's memory. The tests also compare lookups, aliases, removals, modules, namesakes, translation, lazy marks, printing and the demo's hygiene and count of steps with plain models. test/notice.sh checks the notice under Panics and loops, on a copy of the package without its `must` lines. slow/importer.sh adds the package itself to a new project, checks that notice again, and releases a program that uses it. That can take two minutes, so `stet test --scripts` leaves it out. Run `sh slow/importer.sh` from this folder.

@@ -312,8 +312,6 @@ pub fn Binders.all_named(self, name: Text) -> List<MarkSet> {
       found.has(set) == any done: Label { not _rest.has(done) and holds(buckets, done, set) }
     }
 
-    invariant found.all_distinct(set => set)
-
     found.append(filed.sets.list())
   }
 

@@ -229,4 +229,4 @@ The proofs say that an import leaves your bindings alone, but not that it brings
 - A namesake is refused exactly when it differs in more than its values.
 - An import fails just when it should, and importing and sealing report the right fault.
 
-These are only tested too: what's printed, the rest of the costs, and the rest of the demo, including just which programs are too large. The tests count the bindings that a lookup reads, and test/large.stet runs the package at most of the sizes above, checks the answers and prints the times. It fails if an import's time grows much faster than its module. slow/memory.stet, which is run by hand, measures a large table's memory. The tests also compare lookups, aliases, removals, modules, namesakes, translation, lazy marks, printing and the demo's hygiene and count of steps with plain models. test/notice.sh checks the notice under Panics and loops, on a copy of the package without its `must` lines. slow/importer.sh adds the package itself to a new project, checks that notice again, and releases a program that uses it. That can take two minutes, so `stet test --scripts` leaves it out. Run `sh slow/importer.sh` from this folder.
+These are only tested too: what's printed, the rest of the costs, and the rest of the demo, including just which programs are too large. The tests count the bindings that a lookup reads, and test/large.stet and test/chains.stet run the package at most of the sizes above, check the answers and print the times. The second fails if an import's time grows much faster than its module. slow/memory.stet, which is run by hand, measures a large table's memory. The tests also compare lookups, aliases, removals, modules, namesakes, translation, lazy marks, printing and the demo's hygiene and count of steps with plain models. test/notice.sh checks the notice under Panics and loops, on a copy of the package without its `must` lines. slow/importer.sh adds the package itself to a new project, checks that notice again, and releases a program that uses it. That can take two minutes, so `stet test --scripts` leaves it out. Run `sh slow/importer.sh` from this folder.

@@ -1,6 +1,7 @@
 import ./change { Change }
 import ./identifier { Identifier }
 import ./marks { Mark, MarkSet, MarkSource }
+import ./names { NameTable }
 
 // Generated tests draw from a few marks, so that their sets often overlap.
 pub type Few = Int where 1 <= it <= 5
@@ -15,6 +16,20 @@ pub fn mark(number: Int) -> Mark {
 pub fn set(numbers: [Int]) -> MarkSet { MarkSet.of(numbers.map(mark)) }
 
 pub fn id(name: Str, numbers: [Int]) -> Identifier { Identifier { name, marks: set(numbers) } }
+
+// Returns a refused removal's message, and checks that it left the table as it was.
+pub fn removal_fault<Value: Owned + Copy + Equal>(
+  edit table: NameTable<Value>,
+  binder: Identifier,
+) -> Text {
+  before = copy table
+  _ = table.remove(binder) catch fault {
+    expect table == before
+    return "{fault}"
+  }
+
+  panic("it was removed")
+}
 
 pub type Step = add(List<Few>) | remove(List<Few>) | flip(List<Few>)
 

@@ -1,4 +1,4 @@
-import ./helpers { Few, id, set }
+import ./helpers { Few, id, removal_fault, set }
 
 // Binds x under each set of marks, to that set's position.
 fn table_of(sets: [List<Int>]) -> NameTable<Int> {
@@ -185,11 +185,8 @@ fn expect_as_in_spec(names: NameTable<Int>, entries: [Entry], name: Name, held: 
 fn Entry.binder(self) -> Identifier { id(@name.name, @marks.keys()) }
 fn Entry.oldest_first(self) -> List<Int> { @marks.keys().sorted() }
 
-fn expect_removal_as_in_ticket(
-  edit names: NameTable<Int>,
-  edit entries: List<Entry>,
-  binder: Identifier,
-) {
+// Tries a removal on the table and on a plain list, and checks that they agree.
+fn remove_from_both(edit names: NameTable<Int>, edit entries: List<Entry>, binder: Identifier) {
   before = copy names
   aliases = entries.filter(entry => entry.content == :alias(binder))
   first_alias = aliases.min_by(entry => (entry.name.name, entry.oldest_first()))
@@ -242,9 +239,9 @@ test "every reference gets the answer that the spec gives" (
       }
       (:remove(back), _) => {
         // A drawn binder is seldom bound, so this tries a recent one too.
-        expect_removal_as_in_ticket(edit names, edit entries, entry.binder())
+        remove_from_both(edit names, edit entries, entry.binder())
         if entries.get(entries.size - back)?.binder() is some(recent) {
-          expect_removal_as_in_ticket(edit names, edit entries, recent)
+          remove_from_both(edit names, edit entries, recent)
         }
 
         continue
@@ -350,24 +347,13 @@ test "comparing an ambiguous reference fails, the first one's first" {
   expect names.means_same(reference, id("y", [1, 2, 3])) fails ambiguous
 }
 
-// Returns a refused removal's message, and checks that it left the table as it was.
-fn refusal(edit names: NameTable<Int>, binder: Identifier) -> Text {
-  before = copy names
-  _ = names.remove(binder) catch fault {
-    expect names == before
-    return "{fault}"
-  }
-
-  panic("it was removed")
-}
-
 test "removing a binding uncovers the outer one, and frees its identifier" {
   var names = NameTable<Int>.new()
   names.bind(id("x", []), 1)
   names.bind(id("x", [1]), 2)
   names.bind(id("x", [1, 2]), 3)
   reference = id("x", [1, 2, 3])
-  expect refusal(edit names, reference) == `x{#1, #2, #3} is not bound`
+  expect removal_fault(edit names, reference) == `x{#1, #2, #3} is not bound`
 
   expect names.remove(id("x", [1, 2])) == 3
   expect names.resolve(reference)?.binder == id("x", [1])
@@ -375,7 +361,7 @@ test "removing a binding uncovers the outer one, and frees its identifier" {
   expect names.resolve(reference)?.binder == id("x", [])
   expect names.remove(id("x", [])) == 1
   expect names.size() == 0 and message(names, [1, 2, 3]) == `x{#1, #2, #3} is unbound`
-  expect refusal(edit names, id("x", [])) == `x{} is not bound`
+  expect removal_fault(edit names, id("x", [])) == `x{} is not bound`
 
   names.bind(id("x", [1]), 4)
   expect names.lookup(reference) == :found(Binding { binder: id("x", [1]), value: 4 })
@@ -398,13 +384,13 @@ test "an original can't be removed until its aliases are removed or rebound" {
   names.alias(z, x)
   names.alias(y10, z)
   names.alias(y9, z)
-  expect refusal(edit names, x) == `x{#1} still has the alias y{#9}`
+  expect removal_fault(edit names, x) == `x{#1} still has the alias y{#9}`
   expect names.size() == 4
 
   expect names.remove(z) == 10
   expect names.resolve(y9) == Binding { binder: y9, value: 10, alias_of: x }
   _ = names.remove(y9)
-  expect refusal(edit names, x) == `x{#1} still has the alias y{#10}`
+  expect removal_fault(edit names, x) == `x{#1} still has the alias y{#10}`
 
   _ = names.rebind(y10, 11)
   expect names.remove(x) == 10
@@ -414,7 +400,7 @@ test "an original can't be removed until its aliases are removed or rebound" {
 test "a rebound original keeps its aliases, and a table that's emptied keeps nothing" {
   var names = three_names()
   _ = names.rebind(id("x", [1]), 11)
-  expect refusal(edit names, id("x", [1])) == `x{#1} still has the alias y{#2}`
+  expect removal_fault(edit names, id("x", [1])) == `x{#1} still has the alias y{#2}`
   for binder in [id("y", [2]), id("z", [3]), id("x", [1])] { expect names.remove(binder) == 11 }
   expect names == NameTable<Int>.new()
 }

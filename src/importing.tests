@@ -1,7 +1,8 @@
 // What an import binds, and how it fails.
 
 import ./helpers { id, mark, set }
-import ./samples { alias_relay, importer, lib, lib_unit, template, user_of_base }
+import ./samples { alias_relay, importer, lib, lib_unit, small_lib, template, user_of_base }
+import ./syntax { Syntax }
 import ./units { Form, Unit, number }
 
 test "an import keeps a module's private names apart from the importer's" {
@@ -59,6 +60,59 @@ test "the importer's built-in stands in as a target and as an export" {
   }
 }
 
+test "an export that was imported under no marks is one of its module's built-ins" {
+  var unit = Unit(1), program = Unit(1)
+  unit.import_all(small_lib(), [])
+  bare = unit.seal("bare", [("or", id("or", []))])
+  expect program.import_all_fault(bare, [1]) == `or{} is not bound`
+
+  program.bind("or", [], 9)
+  program.import_all(bare, [1])
+  program.expect_alias(id("or", [1]), id("or", []), 9)
+  expect program.table.get(id("or", [3])) == number(7)
+}
+
+// It exports m, whose template names its private `helper`, and a `print` that it doesn't bind.
+fn macros() -> Module<Form> {
+  var unit = Unit(1)
+  unit.bind("helper", [1], 7)
+  parts = ["helper", "print"].map(name => Form.new(:identifier(id(name, [1]))))
+  unit.table.bind(id("m", [1]), Syntax.new(:group(parts)))
+  unit.seal("macros", [("m", id("m", [1]))])
+}
+
+test "a name that was unbound in its module finds the importer's built-in, and doesn't need it" {
+  var program = Unit(1)
+  program.bind("print", [], 1)
+  program.import_all(macros(), [1])
+  expect "{try program.table.get(id("m", [1]))}" == `(helper{#2} print{#2})`
+  expect program.table.resolve(id("print", [2]))?.binder == id("print", [])
+  expect program.table.remove(id("print", [])) == number(1)
+}
+
+test "a mark that the conversion leaves untranslated is taken for the importer's" {
+  var program = Unit(1)
+  program.bind("helper", [1], 2)
+  macros().import_all(edit program.source, edit program.table, set([1]), (value, _) => value)
+  expect "{try program.table.get(id("m", [1]))}" == `(helper{#1} print{#1})`
+  expect program.table.resolve(id("helper", [1]))?.value == number(2)
+}
+
+test "modules that share a source double its marks at each import" {
+  var source = MarkSource.new(), modules = List<Module<Int>>()
+  for index in 0..4 {
+    var table = NameTable<Int>.new()
+    under = MarkSet.of([source.fresh()])
+    if modules.last() is some(module) {
+      module.import_all(edit source, edit table, under, (value, _) => value)
+    }
+
+    modules.push(Module.seal("m{index}", source, table, []))
+  }
+
+  expect source.fresh() == mark(16)
+}
+
 test "a failed import leaves nothing behind" {
   var user = importer(), stray = lib_unit()
   _ = stray.table.rebind(id("or", [1]), template(4, 1))
@@ -85,6 +139,18 @@ test "a binder's foreign mark fails the import" {
   var user = importer(), unit = lib_unit()
   unit.bind("x", [1, 4])
   expect user.import_all_fault(unit.seal("lib", []), [1]) == "#4 is not a mark of lib"
+}
+
+test "a missing built-in is reported before a fault in loading, and that before an unknown export" {
+  var unit = Unit(1), program = Unit(1)
+  unit.bind("if", [])
+  unit.bind("x", [1, 2])
+  stray = unit.seal("stray", [])
+  expect program.import_chosen_fault(stray, [1], [("wave", "wave")]) == `if{} is not bound`
+
+  program.bind("if", [])
+  expect program.import_chosen_fault(stray, [1], [("wave", "wave")]) == "#2 is not a mark of stray"
+  expect program.table.size() == 1
 }
 
 test "loading doesn't replace a binding that was marked by another source" {

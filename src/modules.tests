@@ -1,7 +1,7 @@
 // Sealing. The other topics are in importing.tests, routes.tests, namesakes.tests and needs.tests.
 
-import ./helpers { id }
-import ./samples { base, importer, left, lib_unit, right, user_of_base }
+import ./helpers { id, removal_fault }
+import ./samples { base, importer, left, lib_unit, right, small_lib, user_of_base }
 import ./units { Unit, number }
 
 test "a module lists its public names in the order given" {
@@ -43,6 +43,19 @@ test "a module can't replace a loaded binding or alias, even with its own value"
   _ = program.table.rebind(id("x", [2]), number(0))
   expect a.seal_fault([]) == `x{#2} belongs to another module`
   expect program.seal_fault([]) == `x{#2} belongs to another module`
+}
+
+test "once a loaded binding is rebound, neither removing nor importing lets the table be sealed" {
+  var program = Unit(1)
+  program.import_all(small_lib(), [1])
+  expect program.seal("program", []) succeeds
+
+  program.rebind("or", [2], 7)
+  _ = program.table.remove(id("or", [1]))
+  expect removal_fault(edit program.table, id("or", [2]))
+    == `or{#2} is needed by an imported module`
+  expect program.import_all(small_lib(), [1]) succeeds
+  expect program.seal_fault([]) == `or{#2} belongs to another module`
 }
 
 test "one own mark is enough, and two modules' marks aren't" {

@@ -1,13 +1,12 @@
 // What can be removed from a table that has imported modules, and what they need.
 
 import ./helpers { id, removal_fault }
-import ./samples { importer, left, lib, lib_unit, user_of_base }
+import ./samples { importer, left, lib, lib_unit, small_lib, user_of_base }
 import ./units { Unit, number }
 
 test "an export's alias can be removed, and imported again without loading" {
-  var unit = Unit(1), user = Unit(1)
-  unit.bind("or", [1], 7)
-  module = unit.seal("lib", [("or", id("or", [1]))])
+  var user = Unit(1)
+  module = small_lib()
   user.import_all(module, [1])
   expect user.table.remove(id("or", [1])) == number(7)
   :unbound(unbound) = user.table.lookup(id("or", [1])) else panic("its alias is gone")

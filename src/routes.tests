@@ -1,9 +1,9 @@
 // A binding that reaches a table by several routes has one original there.
 
-import ./helpers { id }
+import ./helpers { id, set }
 import ./modules { Module }
 import ./samples {
-  alias_lib, alias_relay, base, importer, left, lib_unit, right, user_of_alias_lib,
+  alias_lib, alias_relay, base, importer, left, lib_unit, right, small_lib, user_of_alias_lib,
 }
 import ./units { Form, Unit, number }
 
@@ -25,6 +25,20 @@ test "it's loaded once whichever route is first" {
   }
 
   expect program.conversions == 1 and program.mark_count() == 5 and program.table.size() == 4
+}
+
+test "a module that's loaded through another has the values that it has there" {
+  var unit = Unit(1), through = Unit(1), direct = Unit(1)
+  small_lib().import_all(edit unit.source, edit unit.table, set([1]), (value, _) => {
+    if value == number(7) { number(8) } else { value }
+  })
+
+  relay = unit.seal("relay", [("or", id("or", [1]))])
+  for module in [relay, small_lib()] { through.import_all(module, [1]) }
+  through.expect_alias(id("or", [1]), id("or", [3]), 8)
+
+  for module in [small_lib(), relay] { direct.import_all(module, [1]) }
+  direct.expect_alias(id("or", [1]), id("or", [2]), 7)
 }
 
 test "a loaded alias that's been rebound is the original by a route that's loaded afterward" {
@@ -119,4 +133,22 @@ test "an alias of an imported alias takes the original that its target has when 
   early.rebind("if", [], 2)
   for module in [when_lib(), top] { early.import_all(module, [1]) }
   for name in ["when", "provided"] { early.expect_alias(id(name, [1]), id("if", []), 2) }
+}
+
+// It exports its one built-in as `when`.
+fn built_in_as_when(built_in: Str) -> Module<Form> {
+  var unit = Unit(1)
+  unit.bind(built_in, [])
+  unit.seal("{built_in}_as_when", [("when", id(built_in, []))])
+}
+
+test "of two imports that give an identifier one original, the first decides what it means later" {
+  (first, second, value) = each(("if", "cond", 2), ("cond", "if", 1))
+  var middle = program_with_cond(), program = Unit(1)
+  for built_in in [first, second] { middle.import_all(built_in_as_when(built_in), [1]) }
+
+  program.bind("cond", [], 1)
+  program.bind("if", [], 2)
+  program.import_all(middle.seal("middle", [("when", id("when", [1]))]), [1])
+  program.expect_alias(id("when", [1]), id(first, []), value)
 }

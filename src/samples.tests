@@ -36,6 +36,13 @@ pub fn importer() -> Unit {
   unit
 }
 
+// It has nothing but `or`, which is 7.
+pub fn small_lib() -> Module<Form> {
+  var unit = Unit(1)
+  unit.bind("or", [1], 7)
+  unit.seal("lib", [("or", id("or", [1]))])
+}
+
 // It exports x, and has no built-ins.
 pub fn base() -> Module<Form> {
   var unit = Unit(1)

@@ -67,6 +67,17 @@ test "a fragment prints with its marks up to date" {
   expect "{group_of(List.filled_by(7, i => Syntax.new(:atom(i))))}" == "(0 1 2 3 4 5 6)"
 }
 
+test "fragments that print alike can differ" {
+  atom = Syntax<Text>.new(:atom(`x{}`))
+  name = Syntax<Text>.new(:identifier(id("x", [])))
+  expect "{atom}" == `x{}` and "{name}" == `x{}` and atom != name
+}
+
+test "a fragment that holds a NaN doesn't equal itself" {
+  group = Syntax<F64>.new(:group([Syntax.new(:atom(0.0 / 0.0))]))
+  expect group != group
+}
+
 // The plain model: a tree whose every identifier is changed at once.
 data Tree { origin: Int, node: Node }
 type Node = identifier(List<Int>) | atom(Int) | group(List<Tree>)

@@ -53,15 +53,6 @@ internal spec fn Batch.fits(self, table: NameTable<Value>) -> Bool {
     }
 }
 
-// Whether each of the earlier table's bindings is here, with the same value and original.
-pub spec fn NameTable.keeps(self, earlier: NameTable<Value>) -> Bool {
-  every binder: Identifier {
-    if earlier.get(binder) is not none {
-      identical(@get(binder), earlier.get(binder)) and @original(binder) == earlier.original(binder)
-    }
-  }
-}
-
 internal fn NameTable.add_all(edit self, batch: Batch<Value>) {
   proved require batch.fits(self)
   claim every binder: Identifier { @original(binder) == batch.original(old self, binder) }

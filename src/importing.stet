@@ -97,7 +97,8 @@ pub fn Module.import_chosen<Value: Owned + Copy, E>(
     }
   }
 
-  if @namesakes(table).min() is some(module_name) { fail Namesake { module_name } }
+  imports = table.import_record()
+  if @namesakes(imports).min() is some(module_name) { fail Namesake { module_name } }
   for at, binder in @built_ins {
     invariant every done in @built_ins[..at] { table.get(done) is not none }
 
@@ -105,31 +106,27 @@ pub fn Module.import_chosen<Value: Owned + Copy, E>(
   }
 
   load = Load { module_name: @name, marks_before: source.issued_count() }
-  shared = @shared_marks(table)
+  shared = @shared_marks(imports)
   translation = @translation(shared, edit source)
   var batch = @new_bindings(table, shared, translation, convert)
   loaded_binders = batch.binders()
   @alias_exports(edit batch, table, translation, under, choices)
-  arrivals = @new_members(table, translation)
+  arrivals = @new_members(imports, translation)
 
   table.add_all(batch)
   prove every binder: Identifier {
     if (old table).get(binder) is none and table.get(binder) is not none { batch.has(binder) }
   }
 
-  table.loaded_binders.extend(loaded_binders)
-  table.mark_needed(loaded_binders)
-  table.mark_needed(@built_ins)
-  if not arrivals.is_empty() { table.loads.push(load) }
-  for (name, arrival) in take arrivals { table.loaded_modules[name] = arrival }
+  table.record_import(load, arrivals, loaded_binders, @built_ins)
 }
 
 // Returns the names that would stand for two modules if this one were loaded.
-fn Module.namesakes(self, table: NameTable<Value>) -> List<Text> {
+fn Module.namesakes(self, imports: ImportRecord) -> List<Text> {
   // Comparing a member in full reads the marks of all those below it. But if any member differs, so
   // does one that wasn't built like its namesake, so the rest are only compared once that's found.
   any_differs = @members.any(((name, member)) => {
-    table.loaded_modules.get(name) is some(there)
+    imports.modules.get(name) is some(there)
       and not member.was_built_like(there)
       and member.differs_from(there)
   })
@@ -137,7 +134,7 @@ fn Module.namesakes(self, table: NameTable<Value>) -> List<Text> {
   var taken = List<Text>()
   for (name, member) in @members {
     differs =
-      any_differs and table.loaded_modules.get(name) is some(there) and member.differs_from(there)
+      any_differs and imports.modules.get(name) is some(there) and member.differs_from(there)
     if differs or member.loaded.has(name) { taken.push(name) }
   }
 
@@ -145,10 +142,10 @@ fn Module.namesakes(self, table: NameTable<Value>) -> List<Text> {
 }
 
 // Returns those of the module's marks that the table has loaded already, with what they are there.
-fn Module.shared_marks(self, table: NameTable<Value>) -> Map<Mark, Mark> {
+fn Module.shared_marks(self, imports: ImportRecord) -> Map<Mark, Mark> {
   var shared = Map<Mark, Mark>()
   for (name, member) in @members {
-    there = table.loaded_modules.get(name) else continue
+    there = imports.modules.get(name) else continue
     for own, mark in member.own_marks.marks { shared[mark] = there.own_marks.mark(own) }
   }
 
@@ -291,12 +288,12 @@ fn Module.alias_exports(
 // Returns the members that the table hasn't loaded yet, as it will know them.
 fn Module.new_members(
   self,
-  table: NameTable<Value>,
+  imports: ImportRecord,
   translation: Translation,
 ) -> List<(Text, LoadedModule)> {
   var arrivals = List<(Text, LoadedModule)>()
   for (name, member) in @members {
-    if table.loaded_modules.has(name) { continue }
+    if imports.modules.has(name) { continue }
     own_marks = member.own_marks.then(translation)
     arrivals.push((name, LoadedModule { ..member, own_marks }))
   }

@@ -1,7 +1,6 @@
-// What a table remembers of the modules that it has loaded.
+// What a table remembers of each module that it has loaded.
 
 import ./identifier { Identifier }
-import ./marks { Mark }
 import ./translation { Translation }
 
 // What a module made itself, apart from its values.
@@ -41,17 +40,4 @@ internal fn LoadedModule.differs_from(self, other: LoadedModule) -> Bool {
 // If so, they can only differ because some module that they loaded does.
 internal fn LoadedModule.was_built_like(self, other: LoadedModule) -> Bool {
   @outline == other.outline and @loads == other.loads
-}
-
-internal spec fn was_made_by(mark: Mark, modules: Map<Text, LoadedModule>) -> Bool {
-  any _, module in modules {
-    any _, made in module.own_marks.marks { made == mark }
-  }
-}
-
-// Returns the marks that loading these modules made.
-internal fn marks_of(modules: Map<Text, LoadedModule>) -> Set<Mark> {
-  claim every mark: Mark { result.has(mark) == was_made_by(mark, modules) }
-
-  Set.of(modules.values().flat_map(module => module.own_marks.marks.values()))
 }

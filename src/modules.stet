@@ -3,6 +3,7 @@
 part importing
 
 import ./identifier { Identifier }
+import ./import_record { ImportRecord }
 import ./loaded { Load, LoadedModule, Outline }
 import ./marks { Mark, MarkSet, MarkSource }
 import ./names { AlreadyBound, Ambiguous, Batch, NameTable, NotBound, Sealed, Unbound }
@@ -48,10 +49,10 @@ spec fn can_export<Value: Owned + Copy>(exports: [Export], table: NameTable<Valu
 
 spec fn is_foreign<Value: Owned + Copy>(binder: Identifier, table: NameTable<Value>) -> Bool {
   table.get(binder) is not none
-    and not table.loaded_binders.has(binder)
+    and not table.import_record().is_loaded(binder)
     and not binder.marks.is_empty()
     and every mark: Mark {
-      if binder.marks.has(mark) { loaded.was_made_by(mark, table.loaded_modules) }
+      if binder.marks.has(mark) { table.import_record().has_made(mark) }
     }
 }
 
@@ -74,7 +75,8 @@ pub fn Module.seal(
   }
 
   winners = winners_of(exports, table)
-  loaded_marks = loaded.marks_of(table.loaded_modules)
+  imports = table.import_record()
+  loaded_marks = imports.marks()
   var built_ins = List<Identifier>(), bindings = List<(Identifier, Sealed<Value>)>()
   var made_here = List<(Identifier, Identifier?)>()
   all = table.sealed_bindings()
@@ -85,7 +87,7 @@ pub fn Module.seal(
       if done.0.marks.is_empty() { built_ins.has(done.0) }
     }
 
-    if not table.loaded_binders.has(binder) {
+    if not imports.is_loaded(binder) {
       if has_only(binder, loaded_marks) { fail ForeignBinding { binder } }
       made_here.push((binder, sealed.target()))
     }
@@ -101,16 +103,16 @@ pub fn Module.seal(
   }
 
   own = issued.filter(mark => not loaded_marks.has(mark))
-  translations = table.loaded_modules.map((other, module) => (other, module.own_marks))
+  translations = imports.modules.map((other, module) => (other, module.own_marks))
   itself = LoadedModule {
     outline: Frozen.of(outline),
     loaded: Frozen.of(Map.of_pairs(translations)),
-    loads: Frozen.of(table.loads),
+    loads: Frozen.of(imports.loads),
     own_marks: Translation.new(name, Map.of(own, mark => (mark, mark))),
   }
 
   var members: List<(Text, LoadedModule)> = [(name, itself)]
-  for other, module in table.loaded_modules { members.push((other, module)) }
+  for other, module in imports.modules { members.push((other, module)) }
   Module { name, marks: issued, built_ins, bindings, winners, members }
 }
 

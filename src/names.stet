@@ -4,6 +4,7 @@ part answers, batch, lookup, names_laws, names_specs, sealed
 
 import ./binders { Binders }
 import ./identifier { Identifier }
+import ./import_record { ImportRecord }
 import ./loaded { Load, LoadedModule }
 import ./marks { Mark, MarkSet }
 import ./small_set { SmallSet }
@@ -14,19 +15,7 @@ pub type NameTable<Value: Owned + Copy> {
   values: Map<Identifier, Original<Value>>,
   aliases: Map<Identifier, Alias>,
   binders: Binders,
-
-  // The modules that it has loaded, directly or through others, by name.
-  internal loaded_modules: Map<Text, LoadedModule> = Map(),
-
-  // The imports that loaded them, in order.
-  internal loads: List<Load> = [],
-
-  // The binders that loading made, and that haven't been rebound since.
-  internal loaded_binders: Set<Identifier> = Set(),
-
-  // What the loaded modules' names resolve to: their built-ins, and every binder that loading made,
-  // even if it's been rebound since.
-  needed_binders: Set<Identifier> = Set(),
+  imports: ImportRecord,
 }
   claim every binder: Identifier {
     (@values.has(binder) or @aliases.has(binder)) == @binders.has(binder.name, binder.marks)
@@ -38,7 +27,9 @@ pub type NameTable<Value: Owned + Copy> {
   claim indexes_aliases(@values, @aliases)
 
   // Only an import changes what's needed.
-  claim every method except [mark_needed] { identical(@needed_binders, old @needed_binders) }
+  claim every method except [record_import] {
+    every binder: Identifier { @is_needed(binder) == (old self).is_needed(binder) }
+  }
 
 type Original<Value: Owned + Copy> {
   value: Value,
@@ -85,7 +76,7 @@ pub fn NameTable.new() -> NameTable<Value> {
   claim every binder: Identifier { result.get(binder) is none and not result.is_needed(binder) }
   claim result.size() == 0
 
-  NameTable { values: Map(), aliases: Map(), binders: Binders.new() }
+  NameTable { values: Map(), aliases: Map(), binders: Binders.new(), imports: ImportRecord.new() }
 }
 
 // The number of bindings, including aliases.
@@ -112,7 +103,7 @@ pub fn NameTable.original(self, binder: Identifier) -> Identifier? {
 fn NameTable.alias_of(self, target: Identifier) -> Alias? {
   if @values.has(target) { return Alias { original: target } }
   alias = try @aliases.get(target)
-  if @loaded_binders.has(target) { Alias { ..alias, made_of: Frozen.of(target) } } else { alias }
+  if @imports.is_loaded(target) { Alias { ..alias, made_of: Frozen.of(target) } } else { alias }
 }
 
 // Makes a binding, unless there's already one with the same name and marks.
@@ -177,8 +168,7 @@ pub fn NameTable.rebind(edit self, binder: Identifier, take value: Value) -> Val
     @original(other) == binder or identical(@get(other), (old self).get(other))
   }
 
-  // The tests for emptiness spare a table that has no modules or aliases the cost of a search.
-  if not @loaded_binders.is_empty() { @loaded_binders.swap_remove(binder) }
+  @imports.note_rebinding(binder)
   replaced = if edit @values.get(binder) is some(held) {
     some(replace(edit held.value, value))
   } else {
@@ -186,6 +176,7 @@ pub fn NameTable.rebind(edit self, binder: Identifier, take value: Value) -> Val
     none
   }
 
+  // A table that has no aliases is spared the cost of hashing the binder.
   if not @aliases.is_empty() and @aliases.swap_remove(binder) is some(alias) {
     if edit @values.get(alias.original) is some(held) { held.aliases.swap_remove(binder) }
     return @values.get(alias.original)?.value
@@ -233,7 +224,7 @@ pub fn NameTable.remove(edit self, binder: Identifier) -> Value
     fail StillAliased { binder, alias }
   }
 
-  if @needed_binders.has(binder) { fail StillNeeded { binder } }
+  if @imports.is_needed(binder) { fail StillNeeded { binder } }
 
   @values.swap_remove(binder)
   if @aliases.swap_remove(binder) is some(alias) {
@@ -244,11 +235,21 @@ pub fn NameTable.remove(edit self, binder: Identifier) -> Value
   value
 }
 
-// Keeps these binders from ever being removed.
-internal fn NameTable.mark_needed(edit self, binders: [Identifier]) {
+internal fn NameTable.import_record(self) -> read ImportRecord { @imports }
+
+// Records an import whose bindings have been added. Neither the binders that it loaded nor its
+// module's built-ins can be removed afterward.
+internal fn NameTable.record_import(
+  edit self,
+  take load: Load,
+  take modules: List<(Text, LoadedModule)>,
+  binders: [Identifier],
+  built_ins: [Identifier],
+) {
   claim every binder: Identifier {
-    @is_needed(binder) == (binders.has(binder) or (old self).is_needed(binder))
+    @is_needed(binder)
+      == (binders.has(binder) or built_ins.has(binder) or (old self).is_needed(binder))
   }
 
-  @needed_binders.extend(binders)
+  @imports.add(load, modules, binders, built_ins)
 }

@@ -31,7 +31,9 @@ internal fn Batch.bind(edit self, table: NameTable<Value>, binder: Identifier, t
   @values[binder] = value
 }
 
-// The target is one of a module's bindings or built-ins.
+// The target is one of a module's bindings or built-ins. Unlike `NameTable.alias`, this keeps the
+// target even if it's a built-in that the table made as an alias, since the module meant that
+// built-in, and each later importer has its own.
 internal fn Batch.alias(
   edit self,
   table: NameTable<Value>,
@@ -40,8 +42,7 @@ internal fn Batch.alias(
 ) {
   original = @original(table, target) else fail NotBound { binder: target }
   if @original(table, binder) is not none { fail AlreadyBound { binder } }
-  made_of = if target == original { none } else { some(Frozen.of(target)) }
-  @aliases[binder] = Alias { original, made_of }
+  @aliases[binder] = Alias(target, original)
 }
 
 // Whether its binders are all new to the table, and each of its aliases has an original.
@@ -87,8 +88,7 @@ internal fn NameTable.add_all(edit self, batch: Batch<Value>) {
         == if is_done { batch.aliases.get(other) } else { (old @aliases).get(other) }
     }
 
-    if edit @values.get(alias.original) is some(held) { held.aliases.add(binder) }
-    @aliases[binder] = alias
+    link_alias(edit @values, edit @aliases, binder, alias)
     @binders.add(binder)
   }
 }

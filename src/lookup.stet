@@ -42,9 +42,14 @@ pub fn NameTable.resolve(self, reference: Identifier) -> Binding<Value>? fails A
   }
 
   // With a plain index here, an importer's release would reject the guard as unproved.
-  value = @get(binder) else panic("every binder has a value")
-  if @aliases.is_empty() { return Binding { binder, value } }
-  Binding { alias_of: @aliases.get(binder)?.original, binder, value }
+  @binding(binder) else panic("every binder has a value")
+}
+
+// Returns what's bound under exactly this name and these marks, with a copy of its value.
+fn NameTable.binding(self, take binder: Identifier) -> Binding<Value>? {
+  if @values.get(binder) is some(held) { return Binding { binder, value: held.value } }
+  original = (try @aliases.get(binder)).original
+  Binding { binder, value: (try @values.get(original)).value, alias_of: original }
 }
 
 // Like `resolve`, but it explains a reference that has no candidate. That reads every binding of

@@ -1,6 +1,6 @@
 // The name table, and the calls that make, replace and remove its bindings.
 
-part answers, batch, lookup, names_laws, names_specs, sealed
+part aliases, answers, batch, lookup, names_laws, names_specs, sealed
 
 import ./binders { Binders }
 import ./identifier { Identifier }
@@ -31,47 +31,6 @@ pub type NameTable<Value: Owned + Copy> {
     every binder: Identifier { @is_needed(binder) == (old self).is_needed(binder) }
   }
 
-type Original<Value: Owned + Copy> {
-  value: Value,
-
-  // These spare a removal from searching the table. They aren't kept in order, since that would
-  // make each alias up to five times slower to make, and only a refusal needs the first.
-  aliases: SmallSet<Identifier> = :empty,
-}
-
-// Returns the first of these, by name and then by marks.
-fn first_of(aliases: SmallSet<Identifier>) -> Identifier? {
-  claim if result is some(first) { aliases.has(first) }
-  claim every alias: Identifier {
-    if aliases.has(alias) { result is some(first) and not alias.precedes(first) }
-  }
-
-  if aliases is :one(only) { return only }
-  :many(all) = aliases else return none
-  var first: Identifier? = none
-  for alias in all {
-    invariant if first is some(least) { all.has(least) }
-    invariant every done in all.value {
-      _rest.has(done) or (first is some(least) and not done.precedes(least))
-    }
-
-    if first is some(earlier) and not alias.precedes(earlier) { continue }
-    first = alias
-  }
-
-  first
-}
-
-type Alias {
-  original: Identifier,
-
-  // The other module's alias, or the built-in standing in for an imported module's, that it was
-  // made of, directly or through this table's own aliases. Sealing keeps this in place of the
-  // original, which may be another in the next importer's table. Few have one, so a Frozen keeps
-  // the rest small.
-  made_of: Frozen<Identifier>? = none,
-}
-
 pub fn NameTable.new() -> NameTable<Value> {
   claim every binder: Identifier { result.get(binder) is none and not result.is_needed(binder) }
   claim result.size() == 0
@@ -99,13 +58,6 @@ pub fn NameTable.original(self, binder: Identifier) -> Identifier? {
   if @values.has(binder) { binder } else { @aliases.get(binder)?.original }
 }
 
-// Returns what an alias of this target holds, or none if it isn't bound.
-fn NameTable.alias_of(self, target: Identifier) -> Alias? {
-  if @values.has(target) { return Alias { original: target } }
-  alias = try @aliases.get(target)
-  if @imports.is_loaded(target) { Alias { ..alias, made_of: Frozen.of(target) } } else { alias }
-}
-
 // Makes a binding, unless there's already one with the same name and marks.
 pub fn NameTable.bind(edit self, binder: Identifier, take value: Value) fails AlreadyBound {
   claim fails == ((old self).get(binder) is not none)
@@ -123,35 +75,6 @@ pub fn NameTable.bind(edit self, binder: Identifier, take value: Value) fails Al
 
   if @get(binder) is not none { fail AlreadyBound { binder } }
   _ = @rebind(binder, value)
-}
-
-// Gives another name to what's bound under exactly `target`. An alias of an alias takes that one's
-// original.
-pub fn NameTable.alias(edit self, binder: Identifier, target: Identifier)
-    fails NotBound | AlreadyBound {
-  claim succeeds == ((old self).get(target) is not none and (old self).get(binder) is none)
-  claim if fails NotBound(refusal) { refusal.binder == target and @get(target) is none }
-  claim if fails AlreadyBound(refusal) { refusal.binder == binder and @get(binder) is not none }
-  claim if succeeds { @size() == (old self).size() + 1 }
-  claim if succeeds {
-    @original(binder) == (old self).original(target)
-  } else {
-    identical(self, old self)
-  }
-
-  claim every other: Identifier {
-    other == binder or identical(@get(other), (old self).get(other))
-  }
-
-  claim every other: Identifier {
-    other == binder or @original(other) == (old self).original(other)
-  }
-
-  alias = @alias_of(target) else fail NotBound { binder: target }
-  if @get(binder) is not none { fail AlreadyBound { binder } }
-  if edit @values.get(alias.original) is some(held) { held.aliases.add(binder) }
-  @aliases[binder] = alias
-  @binders.add(binder)
 }
 
 // Makes or replaces a binding, and returns the value that it replaced. Its aliases give the new
@@ -176,9 +99,7 @@ pub fn NameTable.rebind(edit self, binder: Identifier, take value: Value) -> Val
     none
   }
 
-  // A table that has no aliases is spared the cost of hashing the binder.
-  if not @aliases.is_empty() and @aliases.swap_remove(binder) is some(alias) {
-    if edit @values.get(alias.original) is some(held) { held.aliases.swap_remove(binder) }
+  if unlink_alias(edit @values, edit @aliases, binder) is some(alias) {
     return @values.get(alias.original)?.value
   }
 
@@ -220,17 +141,11 @@ pub fn NameTable.remove(edit self, binder: Identifier) -> Value
   }
 
   value = copy (@get(binder) else fail NotBound { binder })
-  if @values.get(binder) is some(held) and first_of(held.aliases) is some(alias) {
-    fail StillAliased { binder, alias }
-  }
-
+  if @first_alias(binder) is some(alias) { fail StillAliased { binder, alias } }
   if @imports.is_needed(binder) { fail StillNeeded { binder } }
 
   @values.swap_remove(binder)
-  if @aliases.swap_remove(binder) is some(alias) {
-    if edit @values.get(alias.original) is some(held) { held.aliases.swap_remove(binder) }
-  }
-
+  _ = unlink_alias(edit @values, edit @aliases, binder)
   @binders.remove(binder)
   value
 }

@@ -35,7 +35,7 @@ internal fn NameTable.sealed_bindings(self) -> List<(Identifier, Sealed<Value>)>
       _rest.has(other) or any binding in bindings { binding.0 == other }
     }
 
-    bindings.push((binder, :alias(alias.made_of?.value else alias.original)))
+    bindings.push((binder, :alias(alias.target())))
   }
 
   bindings.sort_with((a, b) => a.0.precedes(b.0))

@@ -55,6 +55,29 @@ pub fn SmallSet.list_where(self, keep: pure fn(T) -> Bool) -> List<T> {
   }
 }
 
+// Returns the item that no other comes before, without copying the rest.
+pub fn SmallSet.min_with(self, before: pure fn(T, T) -> Bool) -> T? {
+  claim if result is some(first) { @has(first) }
+  claim every item: T {
+    if @has(item) { result is some(first) and not before(item, first) }
+  }
+
+  if self is :one(only) { return only }
+  :many(items) = self else return none
+  var first: T? = none
+  for item in items {
+    invariant if first is some(least) { items.has(least) }
+    invariant every done in items.value {
+      _rest.has(done) or (first is some(least) and not before(done, least))
+    }
+
+    if first is some(earlier) and not before(item, earlier) { continue }
+    first = item
+  }
+
+  first
+}
+
 pub fn SmallSet.add(edit self, item: T) {
   claim every other: T { @has(other) == (other == item or (old self).has(other)) }
 

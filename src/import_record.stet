@@ -1,7 +1,7 @@
 // What a table remembers of the modules that it has imported.
 
 import ./identifier { Identifier }
-import ./loaded { Load, LoadedModule }
+import ./loaded { ImportStep, LoadedModule }
 import ./marks { Mark }
 
 internal type ImportRecord {
@@ -9,7 +9,7 @@ internal type ImportRecord {
   pub readonly modules: Map<Text, LoadedModule>,
 
   // The imports that loaded them, in order.
-  pub readonly loads: List<Load>,
+  pub readonly history: List<ImportStep>,
 
   // The bindings that those modules' names resolve to, none of which can be removed.
   needs: Map<Identifier, Need>,
@@ -20,7 +20,7 @@ internal type ImportRecord {
 type Need = built_in | loaded | rebound
 
 internal fn ImportRecord.new() -> ImportRecord {
-  ImportRecord { modules: Map(), loads: [], needs: Map() }
+  ImportRecord { modules: Map(), history: [], needs: Map() }
 }
 
 internal fn ImportRecord.is_needed(self, binder: Identifier) -> Bool { @needs.has(binder) }
@@ -41,7 +41,7 @@ internal fn ImportRecord.note_rebinding(edit self, binder: Identifier) {
 // Records an import, with the modules and the binders that it loaded, if there were any.
 internal fn ImportRecord.add(
   edit self,
-  take load: Load,
+  take step: ImportStep,
   take modules: List<(Text, LoadedModule)>,
   binders: [Identifier],
   built_ins: [Identifier],
@@ -53,7 +53,7 @@ internal fn ImportRecord.add(
 
   for binder in binders { @needs[binder] = :loaded }
   for binder in built_ins { @needs[binder] = :built_in }
-  if not modules.is_empty() { @loads.push(load) }
+  if not modules.is_empty() { @history.push(step) }
   for (name, module) in take modules { @modules[name] = module }
 }
 

@@ -11,12 +11,6 @@ NotExported is Shown {
   fn text(self) -> Text { "{@module_name} does not export {@public_name}" }
 }
 
-pub data Namesake { module_name: Text }
-
-Namesake is Shown {
-  fn text(self) -> Text { "another module is named {@module_name}" }
-}
-
 // Nothing private leaks: all that's new to a name with only marks that the source had handed out is
 // aliases, under the marks that the caller gave.
 pub spec fn adds_only_exports<Value: Owned + Copy>(
@@ -98,14 +92,14 @@ pub fn Module.import_chosen<Value: Owned + Copy, E>(
   }
 
   imports = table.import_record()
-  if @namesakes(imports).min() is some(module_name) { fail Namesake { module_name } }
+  if @first_namesake(imports) is some(module_name) { fail Namesake { module_name } }
   for at, binder in @built_ins {
     invariant every done in @built_ins[..at] { table.get(done) is not none }
 
     if table.get(binder) is none { fail NotBound { binder } }
   }
 
-  load = Load { module_name: @name, marks_before: source.issued_count() }
+  step = ImportStep { module_name: @name, marks_before: source.issued_count() }
   shared = @shared_marks(imports)
   translation = @translation(shared, edit source)
   var batch = @new_bindings(table, shared, translation, convert)
@@ -118,27 +112,7 @@ pub fn Module.import_chosen<Value: Owned + Copy, E>(
     if (old table).get(binder) is none and table.get(binder) is not none { batch.has(binder) }
   }
 
-  table.record_import(load, arrivals, loaded_binders, @built_ins)
-}
-
-// Returns the names that would stand for two modules if this one were loaded.
-fn Module.namesakes(self, imports: ImportRecord) -> List<Text> {
-  // Comparing a member in full reads the marks of all those below it. But if any member differs, so
-  // does one that wasn't built like its namesake, so the rest are only compared once that's found.
-  any_differs = @members.any(((name, member)) => {
-    imports.modules.get(name) is some(there)
-      and not member.was_built_like(there)
-      and member.differs_from(there)
-  })
-
-  var taken = List<Text>()
-  for (name, member) in @members {
-    differs =
-      any_differs and imports.modules.get(name) is some(there) and member.differs_from(there)
-    if differs or member.loaded.has(name) { taken.push(name) }
-  }
-
-  taken
+  table.record_import(step, arrivals, loaded_binders, @built_ins)
 }
 
 // Returns those of the module's marks that the table has loaded already, with what they are there.

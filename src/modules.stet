@@ -1,10 +1,10 @@
 // Modules, which are expanded once and imported anywhere.
 
-part importing
+part importing, namesakes
 
 import ./identifier { Identifier }
 import ./import_record { ImportRecord }
-import ./loaded { Load, LoadedModule, Outline }
+import ./loaded { ImportStep, LoadedModule, Outline }
 import ./marks { Mark, MarkSet, MarkSource }
 import ./names { AlreadyBound, Ambiguous, Batch, NameTable, NotBound, Sealed, Unbound }
 import ./translation { ForeignMark, Translation }
@@ -106,8 +106,8 @@ pub fn Module.seal(
   translations = imports.modules.map((other, module) => (other, module.own_marks))
   itself = LoadedModule {
     outline: Frozen.of(outline),
-    loaded: Frozen.of(Map.of_pairs(translations)),
-    loads: Frozen.of(imports.loads),
+    dependencies: Frozen.of(Map.of_pairs(translations)),
+    history: Frozen.of(imports.history),
     own_marks: Translation.new(name, Map.of(own, mark => (mark, mark))),
   }
 

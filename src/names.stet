@@ -5,7 +5,7 @@ part aliases, answers, batch, lookup, names_laws, names_specs, sealed
 import ./binders { Binders }
 import ./identifier { Identifier }
 import ./import_record { ImportRecord }
-import ./loaded { Load, LoadedModule }
+import ./loaded { ImportStep, LoadedModule }
 import ./marks { Mark, MarkSet }
 import ./small_set { SmallSet }
 
@@ -156,7 +156,7 @@ internal fn NameTable.import_record(self) -> read ImportRecord { @imports }
 // module's built-ins can be removed afterward.
 internal fn NameTable.record_import(
   edit self,
-  take load: Load,
+  take step: ImportStep,
   take modules: List<(Text, LoadedModule)>,
   binders: [Identifier],
   built_ins: [Identifier],
@@ -166,5 +166,5 @@ internal fn NameTable.record_import(
       == (binders.has(binder) or built_ins.has(binder) or (old self).is_needed(binder))
   }
 
-  @imports.add(load, modules, binders, built_ins)
+  @imports.add(step, modules, binders, built_ins)
 }

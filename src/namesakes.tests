@@ -1,7 +1,6 @@
 // Which modules of one name are the same module.
 
 import ./helpers { id }
-import ./identifier { Identifier }
 import ./samples { alias_lib, alias_relay, importer, left, lib, lib_unit, user_of_base }
 import ./units { Unit }
 

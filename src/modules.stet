@@ -1,6 +1,6 @@
 // Modules, which are expanded once and imported anywhere.
 
-part importing, namesakes
+part importing, loading, namesakes
 
 import ./identifier { Identifier }
 import ./import_record { ImportRecord }

@@ -3,21 +3,10 @@
 # what README.md says about panics and loops.
 set -eu
 
-package=$PWD
-project=$(mktemp -d)
-trap 'rm -rf "$project"' EXIT
-cd "$project"
-cp "$package/package.stet" .
+. test/shared/add_package.sh
+add_package "$package"
 
-stet add "$package" local/scopesets > notice 2>&1 || { cat notice; exit 1; }
-told='has 1 call of `panic`, 3 unproved guards that could panic and 3 loops that may not terminate'
-if ! grep -qF "$told" notice; then
-  echo "README.md no longer explains what an importer is told:"
-  cat notice
-  exit 1
-fi
-
-# Those loops don't stop a program that has to end, even if its atoms aren't Ints.
+# The loops in that notice don't stop a program that has to end, even if its atoms aren't Ints.
 mkdir src
 cat > src/main.stet <<'END'
 must terminate

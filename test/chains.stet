@@ -2,29 +2,44 @@
 // judged against one another, so a slow machine passes too.
 
 import scopesets { Export, Identifier, MarkSet, MarkSource, Module, NameTable }
+import ./shared/checks { check, time_of, timed }
 
-fn check(holds: Bool) {
-  if not holds { panic("wrong answer") }
-}
-
-// Each hands out `mark_count` marks, and imports the `reach` modules before it. Even with two, the
-// routes to the first grow as the Fibonacci numbers do.
-fn ladder(count: Size, mark_count: Size, reach: Size) -> List<Module<Int>> {
+// Each module hands out `mark_count` marks, imports the `reach` modules before it, and exports one
+// name. `owner_of` says which module binds that name, to its own index.
+fn chain(
+  count: Size,
+  mark_count: Size,
+  reach: Size,
+  owner_of: fn(Int) -> Int,
+) -> List<Module<Int>> {
   var modules = List<Module<Int>>()
   for index in 0..count {
     var marks = MarkSource.new(), names = NameTable<Int>.new()
-    reference = Identifier("x{index}").add(marks.fresh())
+    owner = owner_of(index)
+    reference = Identifier("x{owner}").add(marks.fresh())
     for _ in 1..mark_count { _ = marks.fresh() }
-    names.bind(reference, index)
+    if owner == index { names.bind(reference, index) }
     for module in modules.last_items(reach) {
       module.import_all(edit marks, edit names, reference.marks, (value, _) => value)
     }
 
+    check(names.get(reference) == owner)
     exports = [Export { public_name: reference.name, reference }]
     modules.push(Module.seal("m{index}", marks, names, exports))
   }
 
   modules
+}
+
+// Each exports a name of its own. Even with a reach of two, the routes to the first grow as the
+// Fibonacci numbers do.
+fn ladder(count: Size, mark_count: Size, reach: Size) -> List<Module<Int>> {
+  chain(count, mark_count, reach, index => index)
+}
+
+// Each passes on the first one's name, so the last holds a chain of aliases of aliases.
+fn relay(count: Size) -> List<Module<Int>> {
+  chain(count, mark_count: 1, reach: 1, owner_of: _ => 0)
 }
 
 fn a_ladder_of_modules(count: Size, mark_count: Size, reach: Size, binding_count: Size) {
@@ -50,25 +65,6 @@ fn five_imports_against_one() {
   if five > one * 15 { panic("too slow") }
 }
 
-// Each passes on the x of the one before it, so the last holds a chain of aliases of aliases.
-fn relay(count: Size) -> List<Module<Int>> {
-  var modules = List<Module<Int>>()
-  for index in 0..count {
-    var marks = MarkSource.new(), names = NameTable<Int>.new()
-    reference = Identifier("x").add(marks.fresh())
-    if modules.last() is some(module) {
-      module.import_all(edit marks, edit names, reference.marks, (value, _) => value)
-    } else {
-      names.bind(reference, 7)
-    }
-
-    check(names.get(reference) == 7)
-    modules.push(Module.seal("m{index}", marks, names, [Export { public_name: "x", reference }]))
-  }
-
-  modules
-}
-
 // How long it takes to load a module and then import it again, at the best of a few tries.
 fn time_to_import_twice(module: Module<Int>) -> Duration {
   times = List.filled_by(5, _ => time_of(() => {
@@ -92,14 +88,6 @@ fn imports_grow_with_their_module(modules: [Module<Int>]) {
     panic("too slow")
   }
 }
-
-fn time_of<E>(run: fn() fails E) -> Duration {
-  start = Clock.monotonic()
-  run()
-  Clock.monotonic() - start
-}
-
-fn timed<E>(title: Str, run: fn() fails E) { Console.print("{title}: {time_of(run).ms()} ms") }
 
 fn main() {
   timed("40 modules that each import the last two", () => a_ladder_of_modules(40, 1, 2, 118))

@@ -5,10 +5,7 @@ import random
 import scopesets {
   Choice, Export, Identifier, MarkSet, MarkSource, Module, NameTable, StillAliased, Syntax,
 }
-
-fn check(holds: Bool) {
-  if not holds { panic("wrong answer") }
-}
+import ./shared/checks { check, timed }
 
 // Each use has a mark of its own. The blocks around them all are marked afterward, so theirs are
 // newer.
@@ -263,12 +260,6 @@ fn many_aliases_of_one_removed(count: Size, asked_count: Size) {
   }
 
   check(names.remove(original) == 7 and names.size() == 0)
-}
-
-fn timed<E>(title: Str, run: fn() fails E) {
-  start = Clock.monotonic()
-  run()
-  Console.print("{title}: {(Clock.monotonic() - start).ms()} ms")
 }
 
 fn main() {

@@ -91,20 +91,19 @@ pub fn NameTable.rebind(edit self, binder: Identifier, take value: Value) -> Val
     @original(other) == binder or identical(@get(other), (old self).get(other))
   }
 
-  @imports.note_rebinding(binder)
-  replaced = if edit @values.get(binder) is some(held) {
-    some(replace(edit held.value, value))
-  } else {
-    @values[binder] = Original { value }
-    none
+  if edit @values.get(binder) is some(held) {
+    @imports.note_rebinding(binder)
+    return replace(edit held.value, value)
   }
 
+  @values[binder] = Original { value }
   if unlink_alias(edit @values, edit @aliases, binder) is some(alias) {
+    @imports.note_rebinding(binder)
     return @values.get(alias.original)?.value
   }
 
-  if replaced is none { @binders.add(binder) }
-  replaced
+  @binders.add(binder)
+  none
 }
 
 // Removes what's bound under exactly this name and these marks, and returns the value that it gave.

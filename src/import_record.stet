@@ -12,12 +12,12 @@ internal type ImportRecord {
   pub readonly history: List<ImportStep>,
 
   // The bindings that those modules' names resolve to, none of which can be removed.
-  needs: Map<Identifier, Need>,
+  pub readonly needs: Map<Identifier, Need>,
 }
 
 // A needed binding is one of a module's built-ins, or else loading made it. Once that kind is
 // rebound it's still needed, but it counts as a binding that the importer made.
-type Need = built_in | loaded | rebound
+internal type Need = built_in | loaded | rebound
 
 internal fn ImportRecord.new() -> ImportRecord {
   ImportRecord { modules: Map(), history: [], needs: Map() }
@@ -31,7 +31,10 @@ internal fn ImportRecord.is_loaded(self, binder: Identifier) -> Bool {
 }
 
 internal fn ImportRecord.note_rebinding(edit self, binder: Identifier) {
-  claim every other: Identifier { @is_needed(other) == (old self).is_needed(other) }
+  claim every other: Identifier { @needs.has(other) == (old @needs).has(other) }
+  claim every other: Identifier {
+    (@needs.get(other) == :loaded) == (other != binder and (old @needs).get(other) == :loaded)
+  }
 
   // A table that has imported nothing is spared the cost of hashing the binder.
   if @needs.is_empty() { return }
@@ -47,8 +50,7 @@ internal fn ImportRecord.add(
   built_ins: [Identifier],
 ) {
   claim every binder: Identifier {
-    @is_needed(binder)
-      == (binders.has(binder) or built_ins.has(binder) or (old self).is_needed(binder))
+    @needs.has(binder) == (binders.has(binder) or built_ins.has(binder) or (old @needs).has(binder))
   }
 
   for binder in binders { @needs[binder] = :loaded }

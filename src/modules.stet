@@ -49,7 +49,7 @@ spec fn can_export<Value: Owned + Copy>(exports: [Export], table: NameTable<Valu
 
 spec fn is_foreign<Value: Owned + Copy>(binder: Identifier, table: NameTable<Value>) -> Bool {
   table.get(binder) is not none
-    and not table.import_record().is_loaded(binder)
+    and table.import_record().needs.get(binder) != :loaded
     and not binder.marks.is_empty()
     and every mark: Mark {
       if binder.marks.has(mark) { table.import_record().has_made(mark) }

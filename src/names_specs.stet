@@ -29,7 +29,7 @@ pub spec fn NameTable.has_aliases(self, original: Identifier) -> Bool {
 }
 
 // Whether an imported module needs the binding.
-pub spec fn NameTable.is_needed(self, binder: Identifier) -> Bool { @imports.is_needed(binder) }
+pub spec fn NameTable.is_needed(self, binder: Identifier) -> Bool { @imports.needs.has(binder) }
 
 pub spec fn NameTable.is_unbound(self, reference: Identifier) -> Bool {
   every binder: Identifier { not @is_candidate(binder, reference) }

@@ -10,7 +10,7 @@
 7. A source of marks never hands out the same mark twice.
 8. The demo ends on every program, with its expansion or an error.
 9. A lookup's whole answer, with its order and its message, depends only on the reference and on what's bound now. It never depends on the order of binding, or on a binding that's been removed. Nor does the fault that sealing, importing or removing reports depend on the order of binding.
-10. A name that had a winner in its module has the matching winner once translated, whatever the importer binds under its own marks.
+10. A name that had a winner in its module has the matching winner once translated, whatever the importer binds under its own marks. Those are the marks that no loading made.
 11. A name with only the importer's own marks reaches a module's bindings only through an alias.
 12. However many routes and renamings bring a binding into a table, it has one original there, and loading a module never gives a second one to a binding that's loaded already. The limit is rebinding an alias, which changes no other binding: aliases of it that were made or loaded before then keep their original, while later ones take the new one.
 13. A failed import or a refused removal leaves the table as it was. The import may use up marks, which are then the importer's own.
@@ -34,7 +34,6 @@
 - A module that has loaded a namesake of itself can't be imported.
 - An export is bound as an alias of its translated winner, as that is at the time of the import.
 - An alias that an import makes of a built-in goes on meaning that built-in when its table is sealed, and so does an alias of it. Each later importer's stands in when that alias is loaded, even if the built-in was itself an alias on the way.
-- An identifier that stays in an import, since it already has the same original, goes on standing for the binding that it was first made of.
 - A module that's loaded through another arrives with the values that it has in that one's table.
 - A mark that the module didn't have only fails an import if one of its bindings is under that mark, or the caller translates it and passes the failure on. In a fragment, only the marks that its identifiers show count.
 

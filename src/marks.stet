@@ -9,8 +9,8 @@ Mark is Shown {
   fn text(self) -> Text { "#{@number}" }
 }
 
-// Hands out marks. Every source counts from #1, so use just one for all the syntax and tables that
-// can meet. It's unique because a copy would hand out the same marks again.
+// Hands out marks. Every source counts from #1, so give each program and each module just one, of
+// its own. It's unique because a copy would hand out the same marks again.
 pub unique type MarkSource { issued: Int }
   // No method, even one that's added later, makes it forget a mark that it has handed out.
   claim every method {

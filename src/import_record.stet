@@ -42,7 +42,7 @@ internal fn ImportRecord.note_rebinding(edit self, binder: Identifier) {
 }
 
 // Records an import, with the modules and the binders that it loaded, if there were any.
-internal fn ImportRecord.add(
+internal fn ImportRecord.note_import(
   edit self,
   take step: ImportStep,
   take modules: List<(Text, LoadedModule)>,

@@ -113,7 +113,7 @@ pub fn Module.import_chosen<Value: Owned + Copy, E>(
     if (old table).get(binder) is none and table.get(binder) is not none { batch.has(binder) }
   }
 
-  table.record_import(step, arrivals, loaded_binders, @built_ins)
+  table.note_import(step, arrivals, loaded_binders, @built_ins)
 }
 
 // Adds an alias for each choice, unless its identifier is already bound with the same original.

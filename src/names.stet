@@ -27,7 +27,7 @@ pub type NameTable<Value: Owned + Copy> {
   claim indexes_aliases(@values, @aliases)
 
   // Only an import changes what's needed.
-  claim every method except [record_import] {
+  claim every method except [note_import] {
     every binder: Identifier { @is_needed(binder) == (old self).is_needed(binder) }
   }
 
@@ -153,7 +153,7 @@ internal fn NameTable.import_record(self) -> read ImportRecord { @imports }
 
 // Records an import whose bindings have been added. Neither the binders that it loaded nor its
 // module's built-ins can be removed afterward.
-internal fn NameTable.record_import(
+internal fn NameTable.note_import(
   edit self,
   take step: ImportStep,
   take modules: List<(Text, LoadedModule)>,
@@ -165,5 +165,5 @@ internal fn NameTable.record_import(
       == (binders.has(binder) or built_ins.has(binder) or (old self).is_needed(binder))
   }
 
-  @imports.add(step, modules, binders, built_ins)
+  @imports.note_import(step, modules, binders, built_ins)
 }

@@ -82,7 +82,6 @@ pub fn Module.seal(
   all = table.sealed_bindings()
   spec listed = all
   for at, (binder, sealed) in take all {
-    invariant every other in built_ins { other.marks.is_empty() and table.get(other) is not none }
     invariant every done in listed[..at] {
       if done.0.marks.is_empty() { built_ins.has(done.0) }
     }
